@@ -1,0 +1,55 @@
+// Proofs that a Network's bookkeeping agrees with what you'd find by walking along its cables.
+import ./gardens { Post }
+import ./network { Network, is_sealed }
+
+// A walk visits `posts` in turn, and `steps` has the index of the cable from each to the next.
+spec fn is_walk(wires: Network, posts: [Post], steps: [Int]) -> Bool {
+  posts.size == steps.size + 1 and every i in 0..steps.size {
+    0 <= steps[i] < wires.cables.size
+      and wires.cables[steps[i]].walkway.other_end(posts[i]) == posts[i + 1]
+  }
+}
+
+// A walk ends on the other side of a cable just when it takes that cable an odd number of times.
+proof fn counts_crossings(wires: Network, posts: [Post], steps: [Int], cable: Int) {
+  require is_walk(wires, posts, steps) and 0 <= cable < wires.cables.size
+
+  spec side = wires.far_sides[cable]
+  claim (side.has(posts[0]) != side.has(posts[steps.size]))
+    == (steps.count(step => step == cable) % 2 == 1)
+
+  if steps.size > 0 { counts_crossings(wires, posts[1..], steps[1..], cable) }
+}
+
+// No walk comes back to where it began unless it retraces its cables.
+pub proof fn has_no_loop(wires: Network, posts: [Post], steps: [Int], cable: Int) {
+  require is_walk(wires, posts, steps) and 0 <= cable < wires.cables.size
+  require steps.count(step => step == cable) == 1
+  claim posts[0] != posts[steps.size]
+
+  counts_crossings(wires, posts, steps, cable)
+}
+
+// A cable feeds a post just when it's on the direct way there from the generator.
+pub proof fn feeds_what_is_beyond(wires: Network, posts: [Post], steps: [Int], cable: Int) {
+  require is_walk(wires, posts, steps) and 0 <= cable < wires.cables.size
+  require posts[0] == wires.generator and steps.count(step => step == cable) <= 1
+  claim wires.feeds(cable, posts[steps.size]) == steps.has(cable)
+
+  joins_its_ends(wires, posts, steps)
+  counts_crossings(wires, posts, steps, cable)
+}
+
+// Posts count as joined if there's a walk between them.
+pub proof fn joins_its_ends(wires: Network, posts: [Post], steps: [Int]) {
+  require is_walk(wires, posts, steps)
+  claim wires.are_joined(posts[0], posts[steps.size])
+
+  if steps.size > 0 { joins_its_ends(wires, posts[1..], steps[1..]) }
+}
+
+// Posts don't count as joined if you can draw a line between them that no cable crosses.
+pub proof fn joins_nothing_else(wires: Network, side: List<Post>, a: Post, b: Post) {
+  require is_sealed(side, wires.cables) and side.has(a) and not side.has(b)
+  claim not wires.are_joined(a, b)
+}
