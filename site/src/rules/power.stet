@@ -1,0 +1,58 @@
+// How much each cable carries at one moment, and how bright that leaves each lamp.
+import ./gardens { Post }
+import ./network { Network }
+import ./stalls { Stall }
+
+// Brightness is counted in millionths, so that no rule has to round.
+pub const full = 1_000_000
+pub const one_percent = 10_000
+
+// The watts that the cable at `index` carries. An open stall draws power however dim its lamp is.
+pub fn load(wires: Network, stalls: [Stall], tick: Int, index: Int) -> Int {
+  require 0 <= index < wires.cables.size
+  spec open_beyond =
+    stalls.filter(stall => stall.opens <= tick < stall.closes and wires.feeds(index, stall.post))
+  claim result == open_beyond.sum(stall => Int(stall.dish.watts))
+  claim result >= 0
+
+  var watts = 0
+  for stall in stalls {
+    if stall.is_open(tick) and wires.feeds(index, stall.post) { watts += stall.dish.watts }
+  }
+
+  watts
+}
+
+// The brightness that the cable at `index` takes from every lamp beyond it.
+pub fn loss(wires: Network, stalls: [Stall], tick: Int, index: Int) -> Int {
+  require 0 <= index < wires.cables.size
+  claim result >= 0
+
+  cable = wires.cables[index]
+  load(wires, stalls, tick, index) * cable.walkway.meters * cable.gauge.resistance
+}
+
+pub fn brightness(wires: Network, stalls: [Stall], tick: Int, post: Post) -> Int {
+  claim 0 <= result <= full
+  claim if not wires.is_powered(post) { result == 0 }
+  claim if post == wires.generator { result == full }
+
+  if not wires.is_powered(post) { return 0 }
+  var left = full
+  for index in 0..wires.cables.size {
+    if wires.feeds(index, post) { left -= loss(wires, stalls, tick, index) }
+  }
+
+  max(left, 0)
+}
+
+pub fn is_above_mark(light: Int, mark_percent: u8) -> Bool {
+  light > Int(mark_percent) * one_percent
+}
+
+// This rounds up, so that the figure on a lamp is above the mark just when the lamp is.
+pub fn shown_percent(light: Int) -> Int {
+  claim every mark: u8 { (result > mark) == is_above_mark(light, mark) }
+
+  light.ceil_div(one_percent)
+}
