@@ -1,0 +1,75 @@
+// How a market's evening goes with the cables that it has been given.
+import ./clock { Tick, midnight }
+import ./network { Network }
+import ./power
+import ./stalls { Stall }
+
+// `mark` is the brightness, in percent, that a lamp has to stay above.
+pub data Market { stalls: List<Stall>, mark: u8 }
+
+pub type Status = closed | unpowered | too_dim | trading
+
+pub fn Status.is_losing_trade(self) -> Bool { self is :unpowered | :too_dim }
+
+pub fn Market.lamp(self, wires: Network, stall: Stall, tick: Int) -> Int {
+  power.brightness(wires, @stalls, tick, stall.post)
+}
+
+pub fn Market.status(self, wires: Network, stall: Stall, tick: Int) -> Status {
+  spec is_bright = @lamp(wires, stall, tick) * 100 > @mark * power.full
+  claim (result == :trading) == (stall.opens <= tick < stall.closes and is_bright)
+
+  if not stall.is_open(tick) { return :closed }
+  if not wires.is_powered(stall.post) { return :unpowered }
+  if power.is_above_mark(@lamp(wires, stall, tick), @mark) { :trading } else { :too_dim }
+}
+
+// One stall's evening, with its status at each tick.
+pub data Diary { stall: Stall, statuses: List<Status> } where statuses.size == midnight
+
+pub fn Market.diary(self, wires: Network, stall: Stall) -> Diary {
+  claim result.stall == stall
+  claim every tick in 0..midnight { result.statuses[tick] == @status(wires, stall, tick) }
+
+  Diary { stall, statuses: List.filled_by(midnight, tick => @status(wires, stall, tick)) }
+}
+
+pub fn Diary.meals_before(self, end: Tick) -> Int {
+  @statuses[..end].count(status => status == :trading) * @stall.dish.meals_per_tick
+}
+
+pub fn Diary.meals_lost(self) -> Int { @stall.most_meals() - @meals_before(midnight) }
+
+pub fn Diary.first_trouble(self) -> Tick? {
+  Tick.of(try @statuses.find_where(status => status.is_losing_trade()))
+}
+
+pub fn Market.most_meals(self) -> Int { @stalls.sum(stall => stall.most_meals()) }
+
+// The first tick at which the open stalls draw the most power.
+pub fn Market.rush_hour(self) -> Tick {
+  var busiest: Tick = 0
+  for tick in 0..midnight {
+    if @demand(tick) > @demand(busiest) { busiest = tick }
+  }
+
+  busiest
+}
+
+pub fn Market.demand(self, tick: Int) -> Int {
+  @stalls.sum(stall => if stall.is_open(tick) { Int(stall.dish.watts) } else { 0 })
+}
+
+// A stall that no cable reaches sells nothing, whatever the mark is.
+pub proof fn needs_a_cable(market: Market, wires: Network, stall: Stall, end: Tick) {
+  require not wires.is_powered(stall.post)
+  claim market.diary(wires, stall).meals_before(end) == 0
+}
+
+// The takings go up in just those ticks in which the stall is trading.
+pub proof fn sells_only_while_trading(diary: Diary, tick: Tick) {
+  require tick < midnight
+
+  spec sold = diary.meals_before(tick + 1) - diary.meals_before(tick)
+  claim sold == (if diary.statuses[tick] == :trading { diary.stall.dish.meals_per_tick } else { 0 })
+}
