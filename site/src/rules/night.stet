@@ -1,0 +1,78 @@
+// One night's puzzle, and how an attempt at it is scored.
+import ./evening { Market }
+import ./gardens { Post, Walkway, walkways }
+import ./network { Cable }
+import ./plan { Plan, Reels }
+
+pub table Day | label: Str {
+  monday      | "Mon"
+  tuesday     | "Tue"
+  wednesday   | "Wed"
+  thursday    | "Thu"
+  friday      | "Fri"
+  saturday    | "Sat"
+  sunday      | "Sun"
+}
+
+pub type Obstacle = tide | audience
+
+pub data Closure { obstacle: Obstacle, walkways: List<Walkway> }
+
+pub data Night {
+  title: Text,
+  story: Text,
+  generator: Post,
+  reels: Reels,
+  market: Market,
+  closure: Closure? = none,
+  // The fundi is the market's old electrician, whose plan sells every meal and sets the record.
+  fundi_cables: List<Cable>,
+}
+
+pub fn Night.is_open(self, walkway: Walkway) -> Bool {
+  not (@closure is some(closure) and closure.walkways.has(walkway))
+}
+
+pub fn Night.open_walkways(self) -> List<Walkway> { walkways.filter(walkway => @is_open(walkway)) }
+
+pub fn Night.open_posts(self) -> List<Post> {
+  open = @open_walkways()
+  Post.all.filter(post => open.any(walkway => walkway.other_end(post) is not none))
+}
+
+pub fn Night.record_meters(self) -> Int { @fundi_cables.sum(cable => Int(cable.walkway.meters)) }
+
+// Lays the cables by the usual rules, and leaves out any that those refuse.
+pub fn Night.plan_with(self, cables: [Cable]) -> Plan {
+  var laid = Plan(@generator, @reels)
+  for cable in cables {
+    if @is_open(cable.walkway) {
+      _ = laid.lay([cable.walkway], cable.gauge) catch _ {}
+    }
+  }
+
+  laid
+}
+
+pub data Score { meals: u16, meters: u16 }
+
+pub fn Score.beats(self, other: Score) -> Bool {
+  @meals > other.meals or (@meals == other.meals and @meters < other.meters)
+}
+
+// Each goal that an evening meets earns a lantern.
+pub type Goal = most_meals | every_meal | record
+
+// Two thirds of the meals earn the first lantern.
+pub fn Night.fair_meals(self) -> Int { (@market.most_meals() * 2).ceil_div(3) }
+
+pub fn Night.is_met(self, goal: Goal, score: Score) -> Bool {
+  is_sold_out = score.meals >= @market.most_meals()
+  match goal {
+    :most_meals => score.meals >= @fair_meals()
+    :every_meal => is_sold_out
+    :record => is_sold_out and score.meters <= @record_meters()
+  }
+}
+
+pub fn Night.lanterns(self, score: Score) -> Int { Goal.all.count(goal => @is_met(goal, score)) }

@@ -1,0 +1,50 @@
+import ./gardens { walkways }
+import ./night { Score }
+
+fn meals_lost(tonight: Night, laid: [Cable]) -> Int {
+  wires = tonight.plan_with(laid).wires
+  tonight.market.stalls.sum(each_stall => tonight.market.diary(wires, each_stall).meals_lost())
+}
+
+test "the fundi's plan keeps the rules and sells every meal, so each night can be won" {
+  tonight = night_of(each(Day.all))
+  expect tonight.plan_with(tonight.fundi_cables).wires.cables == tonight.fundi_cables
+  expect meals_lost(tonight, tonight.fundi_cables) == 0
+}
+
+test "the fundi's route would lose meals if it were all thin" {
+  tonight = Night { ..night_of(each(Day.all)), reels: Reels { thick: 0, thin: 999 } }
+  expect meals_lost(tonight, tonight.fundi_cables.map(cable => Cable { ..cable, gauge: :thin })) > 0
+}
+
+test "stalls stand clear of the walkways and of each other" {
+  pitched = night_of(each(Day.all)).market.stalls
+  for i, one in pitched {
+    expect walkways.all(walkway => walkway.distance_to(one.point()) > 55.0)
+    for other in pitched[..i] {
+      expect one.name != other.name and one.post != other.post
+      expect one.point().distance_to(other.point()) >= 110.0
+    }
+  }
+}
+
+test "no cable is laid in the tide" {
+  expect friday.plan_with(cables(:thin, [[:a2, :a3, :a4]])).wires.cables
+    == cables(:thin, [[:a2, :a3]])
+  expect Post.all.filter(post => not friday.open_posts().has(post)) == [:a4, :a5]
+}
+
+test "lanterns are for two thirds of the meals, for all of them, and for matching the record" {
+  expect monday.market.most_meals() == 300 and monday.record_meters() == 88
+  expect monday.lanterns(Score { meals: 199, meters: 10 }) == 0
+  expect monday.lanterns(Score { meals: each(200, 299), meters: 10 }) == 1
+  expect monday.lanterns(Score { meals: 300, meters: 89 }) == 2
+  expect monday.lanterns(Score { meals: 300, meters: each(87, 88) }) == 3
+}
+
+test "more meals beat less cable" {
+  score = Score { meals: 200, meters: 50 }
+  expect Score { meals: 201, meters: 99 }.beats(score)
+    and Score { meals: 200, meters: 49 }.beats(score)
+  expect not Score { meals: 199, meters: 1 }.beats(score) and not score.beats(score)
+}
