@@ -1,0 +1,37 @@
+main {
+  /* The board is as wide as it can be while all of it fits in the window's height. */
+  --board-width: max(44rem, (100dvh - 11.5rem) * 1.52);
+
+  display: grid;
+  grid-template:
+    "header header" auto
+    "board story" auto
+    "board aside" 1fr
+    / minmax(0, var(--board-width)) 20rem;
+  justify-content: center;
+  gap: 0.5rem 1.25rem;
+  padding: 0.5rem 1rem;
+}
+
+header {
+  grid-area: header;
+  display: flex;
+  flex-wrap: wrap;
+  align-items: center;
+  justify-content: space-between;
+  gap: 0.25rem 1rem;
+}
+
+h1 { margin: 0; font-size: 1.7rem; font-weight: 400 }
+h1 em { color: var(--lamp); text-shadow: 0 0 1.2rem #ffb84d88 }
+
+hgroup { grid-area: story; margin: 0 }
+h2 { margin: 0; font-size: 1.5rem; font-weight: 400 }
+hgroup p { margin: 0.25rem 0 0; color: var(--haze); font-size: 0.875rem }
+
+.board { grid-area: board }
+.scene { position: relative; overflow: hidden; border-radius: 14px }
+
+@media (max-width: 1050px) {
+  main { grid-template: "header" "story" "board" "aside" / minmax(0, 1fr); padding-inline: 0.5rem }
+}

@@ -1,0 +1,34 @@
+// On a phone the map is flipped across its diagonal, so that its long side runs down the screen.
+import ../rules/gardens
+import ../rules/geometry { Point }
+
+const phone = "(max-width: 640px)"
+const flip = "matrix(0 1 1 0 0 0)"
+
+var is_flipped = Window.matches_media(phone)
+
+pub live size = on_screen(Point { x: gardens.width, y: gardens.height })
+pub live transform = if @is_flipped { flip } else { "" }
+
+task follow_window {
+  loop {
+    await Window.wait_for(["resize"])
+    @is_flipped = Window.matches_media(phone)
+  }
+}
+
+fn on_screen(point: Point) -> Point {
+  if @is_flipped { Point { x: point.y, y: point.x } } else { point }
+}
+
+// Draws its children around a point of the map, and always the right way up.
+pub view At(point: Point, children: view()) {
+  <g transform="translate({point.x} {point.y}) {@transform}">children()</g>
+}
+
+// The `d` of a path that follows these walkways.
+pub fn path_along(walkways: [gardens.Walkway]) -> Text {
+  walkways.map(way => "M{coordinates(way.from)}L{coordinates(way.to)}").join("")
+}
+
+fn coordinates(post: gardens.Post) -> Text { "{post.x.to_fixed(0)} {post.y.to_fixed(0)}" }
