@@ -18,7 +18,7 @@
   --thin: #6fe3e0;
 }
 
-body { background: var(--night); color: var(--cream) }
+html, body { background: var(--night); color: var(--cream) }
 
 /* Anything that stands for one gauge of cable takes its color from here. */
 .thick { --gauge: var(--thick) }

@@ -1,5 +1,7 @@
 import ./game
 import ./map/market_map { MarketMap }
+import ./panels/advice { Advice }
+import ./panels/toolbar { Toolbar }
 
 view Page() {
   <main>
@@ -7,7 +9,8 @@ view Page() {
       <h1>"Lights for the " <em>"Night Market"</em></h1>
     </header>
     <div class="board">
-      <div class="scene"><MarketMap/></div>
+      <div class="scene"><MarketMap/><Advice/></div>
+      <Toolbar/>
     </div>
     <hgroup>
       <h2>{game.tonight.title}</h2>

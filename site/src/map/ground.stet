@@ -11,8 +11,8 @@ const fountain = Point { x: 560.0, y: 306.0 }
 // There's room for a palm on each lawn, unless a stall stands there.
 const lawns: List<Point> = [
   (122, 140), (270, 124), (418, 118), (560, 112), (704, 130), (854, 126), (1000, 146),
-  (116, 310), (284, 300), (772, 322), (884, 262), (1008, 312),
-  (92, 448), (270, 488), (436, 474), (688, 482), (854, 488), (998, 478),
+  (116, 310), (284, 300), (796, 314), (1008, 312),
+  (270, 488), (436, 474), (688, 482), (854, 488), (998, 478),
 ].map(((x, y)) => Point { x: F64(x), y: F64(y) })
 
 pub view Ground(tonight: Night, tick: Tick) {

@@ -21,6 +21,12 @@ fn on_screen(point: Point) -> Point {
   if @is_flipped { Point { x: point.y, y: point.x } } else { point }
 }
 
+// The point of the map that one of its own events happened at.
+pub fn point_under(event: PointerEvent) -> Point {
+  scale = @size.x / event.width
+  on_screen(Point { x: event.x * scale, y: event.y * scale })
+}
+
 // Draws its children around a point of the map, and always the right way up.
 pub view At(point: Point, children: view()) {
   <g transform="translate({point.x} {point.y}) {@transform}">children()</g>

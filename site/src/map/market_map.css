@@ -1,6 +1,8 @@
 svg {
   display: block;
   width: 100%;
+  cursor: crosshair;
+  touch-action: none;
   user-select: none;
   text-anchor: middle;
   stroke-linecap: round;

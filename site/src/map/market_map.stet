@@ -1,18 +1,52 @@
 import ../game
+import ../hand
+import ../rules/gesture { Target }
+import ./cables { Cables, Generator, Stroke }
 import ./ground { Ground }
 import ./layout
 import ./stall_picture { StallPicture }
 
+// The id of the pointer that's drawing. Any other finger is ignored until it's lifted.
+var drawing_pointer: Int? = none
+
+fn target_of(event: PointerEvent) -> Target { hand.target_at(layout.point_under(event)) }
+
+fn press(event: PointerEvent) {
+  if event.button != 0 or is_second_finger(event) { return }
+  @drawing_pointer = event.id
+  hand.press(target_of(event))
+}
+
+fn is_second_finger(event: PointerEvent) -> Bool { @drawing_pointer is some(id) and id != event.id }
+
+fn lift(event: PointerEvent, is_interrupted: Bool = false) {
+  if @drawing_pointer != event.id { return }
+  @drawing_pointer = none
+  if is_interrupted { hand.cancel() } else { hand.release() }
+}
+
 pub view MarketMap() {
+  live market = game.tonight.market
+  live wires = hand.preview.wires
+
   <svg
     id="map"
     viewBox="0 0 {layout.size.x} {layout.size.y}"
     role="application"
     aria-label="Map of the market"
+    on.pointerdown={press(event)}
+    on.pointermove={if not is_second_finger(event) { hand.move(target_of(event)) }}
+    on.pointerup={lift(event)}
+    on.pointercancel={lift(event, is_interrupted: true)}
   >
     <g transform={layout.transform}>
       <Ground tonight={game.tonight} tick={game.tick}/>
-      for stall in game.tonight.market.stalls { <StallPicture stall={stall} status={:closed}/> }
+      <Stroke/>
+      <Cables wires={@wires} market={@market} tick={game.tick}/>
+      <Generator post={@wires.generator}/>
+      for stall in @market.stalls {
+        <StallPicture stall={stall} status={@market.status(@wires, stall, game.tick)}/>
+      }
     </g>
   </svg>
 }

@@ -14,6 +14,8 @@ pub fn Reels.length(self, gauge: Gauge) -> Int {
 
 pub type Refusal = closes_loop(ring: List<Walkway>) | runs_out(gauge: Gauge, missing_meters: Int)
 
+pub type Tool = reel(Gauge) | winder
+
 pub type Plan { pub readonly wires: Network, pub readonly reels: Reels }
   claim every gauge: Gauge { meters_of(@wires.cables, gauge) <= @reels.length(gauge) }
 
@@ -31,6 +33,19 @@ pub fn Plan.left(self, gauge: Gauge) -> Int {
   claim 0 <= result <= @reels.length(gauge)
 
   @reels.length(gauge) - @used(gauge)
+}
+
+pub type Outcome = accepted(Plan) | refused(Refusal)
+
+// What would come of making this stroke with this tool.
+pub fn Plan.after(self, tool: Tool, stroke: [Walkway]) -> Outcome {
+  var next = self
+  match tool {
+    :reel(gauge) => next.lay(stroke, gauge) catch refusal { return :refused(refusal) }
+    :winder => next.wind_in(stroke)
+  }
+
+  :accepted(next)
 }
 
 spec fn covers(cables: [Cable], walkway: Walkway) -> Bool {

@@ -1,0 +1,56 @@
+// The player's hand: the tool that it holds, and the stroke that it's making.
+import ./game
+import ./rules/geometry { Point }
+import ./rules/gesture { Gesture, Target }
+import ./rules/plan { Refusal, Tool }
+
+pub var tool = Tool.reel(:thin)
+var motion = Gesture.idle
+
+// This stays on show after its stroke has gone, so that there's time to read it.
+var last_refusal: Refusal? = none
+
+live open = game.tonight.open_walkways()
+pub live posts = @motion.posts(@open)
+pub live stroke = @motion.stroke(@open)
+live outcome = game.laid.after(@tool, @stroke)
+
+// The page shows the plan as it would be if the stroke ended now.
+pub live preview = if @outcome is :accepted(next) { next } else { game.laid }
+pub live refusal: Refusal? = if @outcome is :refused(why) { why } else { @last_refusal }
+
+// A release that happens in another window is never reported.
+task let_go_on_blur {
+  loop {
+    await Window.wait_for(["blur"])
+    cancel()
+  }
+}
+
+pub fn pick_up(chosen: Tool) {
+  @tool = chosen
+  @last_refusal = none
+}
+
+pub fn target_at(point: Point) -> Target { @motion.target_at(game.tonight, point) }
+
+pub fn press(target: Target) {
+  @last_refusal = none
+  @motion = @motion.pressed(target)
+}
+
+pub fn move(target: Target) { @motion = @motion.moved(@open, target) }
+
+pub fn release() {
+  match @outcome {
+    :accepted(next) => game.adopt(next)
+    :refused(why) => @last_refusal = why
+  }
+
+  @motion = @motion.released()
+}
+
+pub fn cancel() {
+  @motion = :idle
+  @last_refusal = none
+}

@@ -1,0 +1,80 @@
+import test_tabs { css, open_tab }
+import ./helpers { advice, click_at, draw, hold, point_at, reels }
+
+with test_tabs
+
+test "a drag lays cable where it went, from the reel in hand" {
+  tab = open_tab("/")
+  draw(tab, [:c2, :b2])
+  tab.click("Thick cable")
+  draw(tab, [:c2, :c3])
+  expect tab.texts(css(".reel small")) == ["16 of 30 m left", "62 of 80 m left"]
+  expect tab.attribute(css(".cable.thin .core"), "d") == "M190 212L194 388"
+  expect tab.attribute(css(".cable.thick .core"), "d") == "M336 408L194 388"
+}
+
+test "each cable is labeled with the sum of the stalls beyond it" {
+  tab = open_tab("/")
+  draw(tab, [:c2, :c3, :west, :b4, :b5])
+  draw(tab, [:d3, :c3])
+  expect tab.texts(css(".load")) == ["2.0 kW", "1.8 kW", "1.8 kW", "1.8 kW", "0.2 kW"]
+}
+
+test "clicking the generator and then a stall joins them" {
+  tab = open_tab("/")
+  draw(tab, [:c2])
+  expect advice(tab) == "Now drag along the walkways, or click where the stroke should end."
+  click_at(tab, 692.0, 130.0)
+  expect reels(tab) == [30, 27] and tab.count(css(".stroke")) == 0
+}
+
+test "a loop is marked as it's drawn, and is then refused at no cost" {
+  tab = open_tab("/")
+  draw(tab, [:c2, :b2])
+  hold(tab, [:b2, :b1, :c1])
+  expect reels(tab) == [30, 30] and tab.count(css(".ring")) == 0
+  point_at(tab, :c2)
+  expect tab.count(css(".ring")) == 1
+  tab.pointer_up()
+  expect advice(tab) == "That would close a loop, so it's refused and costs no cable."
+  expect reels(tab) == [30, 62] and tab.count(css(".cable")) == 1
+  draw(tab, [:c2, :c3])
+  expect reels(tab) == [30, 48] and tab.count(css(".ring")) == 0
+}
+
+test "a stroke that's longer than the reel is refused" {
+  tab = open_tab("/")
+  tab.click("Thick cable")
+  draw(tab, [:c2, :c3, :west, :b4])
+  expect advice(tab) == "The thick reel is 10 m short of that, so none is laid."
+  expect reels(tab) == [30, 80]
+}
+
+test "winding in a trunk leaves its branch on the ground, with no power" {
+  tab = open_tab("/")
+  draw(tab, [:c2, :c3, :d3])
+  tab.click("Wind in")
+  click_at(tab, 265.0, 398.0)
+  expect reels(tab) == [30, 63]
+  expect tab.count(css(".cable.dead")) == 1 and tab.count(css(".load")) == 0
+}
+
+test "a touch that's interrupted lays nothing" {
+  tab = open_tab("/")
+  tab.finger_down(css("#map"), 194.0, 388.0)
+  tab.finger_move(css("#map"), 190.0, 212.0)
+  expect reels(tab) == [30, 62]
+  tab.cancel_touch()
+  expect reels(tab) == [30, 80]
+}
+
+test "a second finger doesn't disturb a stroke" {
+  tab = open_tab("/")
+  tab.finger_down(css("#map"), 194.0, 388.0)
+  tab.finger_down(css("#map"), 784.0, 204.0, finger: 2)
+  tab.finger_move(css("#map"), 934.0, 218.0, finger: 2)
+  tab.finger_up(finger: 2)
+  tab.finger_move(css("#map"), 190.0, 212.0)
+  tab.finger_up()
+  expect reels(tab) == [30, 62] and tab.count(css(".stroke")) == 0
+}

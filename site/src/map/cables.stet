@@ -1,0 +1,50 @@
+import ../hand
+import ../rules/clock { Tick }
+import ../rules/evening { Market }
+import ../rules/gardens { Post }
+import ../rules/network { Network }
+import ../rules/power
+import ../words
+import ./layout { At, path_along }
+
+pub view Cables(wires: Network, market: Market, tick: Tick) {
+  for i, cable in wires.cables key i {
+    watts = power.load(wires, market.stalls, tick, i)
+    <g class="cable {cable.gauge.name}" class.dead={not wires.is_powered(cable.walkway.from)}>
+      <path class="casing" d={path_along([cable.walkway])}/>
+      <path class="core" d={path_along([cable.walkway])}/>
+      if watts > 0 {
+        <At point={cable.walkway.middle()}>
+          <rect class="tag" x="-27" y="-10" width="54" height="20" rx="10"/>
+          <text class="load" y="4.5">{words.kilowatts(watts)}</text>
+        </At>
+      }
+    </g>
+  }
+}
+
+// Marks the stroke that's being made, and any loop that it would close.
+pub view Stroke() {
+  if hand.refusal is some(:closes_loop(ring)) { <path class="ring" d={path_along(ring)}/> }
+  if hand.posts.first() is some(start) {
+    <g class="stroke" class.refused={hand.refusal is not none}>
+      <path d={path_along(hand.stroke)}/>
+      <circle cx={start.x} cy={start.y} r="38"/>
+    </g>
+  }
+}
+
+pub view Generator(post: Post) {
+  <At point={post.point()}>
+    <g class="generator">
+      <title>"Generator"</title>
+      <circle class="halo" r="36"/>
+      <path class="frame" d="M-20-18v-8h22v8M17-18v-10h6"/>
+      <rect x="-28" y="-19" width="56" height="38" rx="7"/>
+      <path class="frame" d="M8-8h12M8 0h12M8 8h12"/>
+      <path d="M-8-14L-20 3h8l-2 11L-1-3h-9Z"/>
+      <circle cx="-17" cy="22" r="6"/>
+      <circle cx="17" cy="22" r="6"/>
+    </g>
+  </At>
+}

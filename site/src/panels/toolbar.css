@@ -1,0 +1,24 @@
+.toolbar { display: flex; flex-wrap: wrap; align-items: center; gap: 0.5rem; padding-top: 0.6rem }
+
+.tool {
+  height: 3.4rem;
+  border: 2px solid var(--line);
+  background: var(--panel);
+  color: var(--cream);
+}
+
+.tool[aria-pressed="true"] {
+  border-color: var(--gauge, var(--cream));
+  background: color-mix(in srgb, var(--gauge, var(--cream)) 16%, var(--panel));
+}
+
+.reel { gap: 0.6rem; justify-content: start; width: 11.25rem; padding-inline: 0.5rem; text-align: start }
+.reel svg { flex: none; width: 2.4rem; height: 2.4rem; transition: rotate 0.5s }
+.reel span { display: grid; line-height: 1.25 }
+.reel b { color: var(--gauge); font-size: 1rem }
+.reel small { color: var(--cream); font-size: 0.8rem; font-variant-numeric: tabular-nums }
+
+.coil { fill: var(--gauge); transition: r 0.5s }
+.spokes { stroke: #5b5788; stroke-width: 2 }
+.rim { fill: none; stroke: var(--haze); stroke-width: 2 }
+.hub { fill: var(--haze) }
