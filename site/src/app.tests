@@ -1,4 +1,5 @@
 import test_tabs { css, open_tab }
+import ./helpers { draw }
 
 with test_tabs
 
@@ -7,4 +8,22 @@ test "each stall shows how much power it draws, and when it's open" {
   expect tab.texts(css(".stall .name")) == ["Asha", "Babu", "Juma"]
   expect tab.texts(css(".stall .draw")) == ["1.0 kW", "0.2 kW", "1.8 kW"]
   expect tab.texts(css(".stall .hours")) == ["18:00–23:00", "18:00–24:00", "20:00–24:00"]
+}
+
+test "a lamp that's too dim on thin cable trades once some is swapped for thick" {
+  tab = open_tab("/")
+  expect tab.count(css(".lamp.unpowered")) == 3
+
+  // 1.8 kW loses 0.72% in each of 53 thin meters, which leaves 61.84%.
+  draw(tab, [:c2, :c3, :west, :b4, :b5])
+  expect tab.texts(css(".lamp.too_dim[data-stall=Juma]")) == ["62%"]
+  expect tab.attribute(css(".level"), "stroke-dasharray") == "62 100"
+  expect tab.attribute(css(".too_dim .mark"), "transform") == "rotate(252)"
+  expect tab.count(css(".stall.trading")) == 0
+
+  // Now 28 of those meters lose only 0.18% each, which leaves 76.96%.
+  tab.click("Thick cable")
+  draw(tab, [:c2, :c3, :west])
+  expect tab.texts(css(".lamp.trading")) == ["77%"]
+  expect tab.texts(css(".stall.trading .name")) == ["Juma"]
 }

@@ -3,6 +3,7 @@ import ../hand
 import ../rules/gesture { Target }
 import ./cables { Cables, Generator, Stroke }
 import ./ground { Ground }
+import ./lamps { Glow, GlowGradient, Lamp }
 import ./layout
 import ./stall_picture { StallPicture }
 
@@ -28,6 +29,7 @@ fn lift(event: PointerEvent, is_interrupted: Bool = false) {
 pub view MarketMap() {
   live market = game.tonight.market
   live wires = hand.preview.wires
+  live readings = @market.readings(@wires, game.tick)
 
   <svg
     id="map"
@@ -41,11 +43,14 @@ pub view MarketMap() {
   >
     <g transform={layout.transform}>
       <Ground tonight={game.tonight} tick={game.tick}/>
+      <GlowGradient/>
+      for now in @readings key now.stall.name { <Glow reading={now}/> }
       <Stroke/>
       <Cables wires={@wires} market={@market} tick={game.tick}/>
       <Generator post={@wires.generator}/>
-      for stall in @market.stalls {
-        <StallPicture stall={stall} status={@market.status(@wires, stall, game.tick)}/>
+      for now in @readings key now.stall.name {
+        <StallPicture stall={now.stall} status={now.status}/>
+        <Lamp reading={now} mark={@market.mark}/>
       }
     </g>
   </svg>

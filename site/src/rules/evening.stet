@@ -24,6 +24,17 @@ pub fn Market.status(self, wires: Network, stall: Stall, tick: Int) -> Status {
   if power.is_above_mark(@lamp(wires, stall, tick), @mark) { :trading } else { :too_dim }
 }
 
+// What a stall and its lamp show at one moment.
+pub data Reading { stall: Stall, status: Status, percent: Int }
+
+pub fn Market.readings(self, wires: Network, tick: Tick) -> List<Reading> {
+  @stalls.map(stall => Reading {
+    stall,
+    status: @status(wires, stall, tick),
+    percent: power.shown_percent(@lamp(wires, stall, tick)),
+  })
+}
+
 // One stall's evening, with its status at each tick.
 pub data Diary { stall: Stall, statuses: List<Status> } where statuses.size == midnight
 
