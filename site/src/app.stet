@@ -1,6 +1,8 @@
 import ./game
 import ./map/market_map { MarketMap }
 import ./panels/advice { Advice }
+import ./panels/seafront { Seafront }
+import ./panels/timeline { Timeline }
 import ./panels/toolbar { Toolbar }
 
 view Page() {
@@ -9,7 +11,12 @@ view Page() {
       <h1>"Lights for the " <em>"Night Market"</em></h1>
     </header>
     <div class="board">
-      <div class="scene"><MarketMap/><Advice/></div>
+      <div class="scene">
+        <Seafront tick={game.tick}/>
+        <Timeline/>
+        <MarketMap/>
+        <Advice/>
+      </div>
       <Toolbar/>
     </div>
     <hgroup>

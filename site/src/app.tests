@@ -27,3 +27,14 @@ test "a lamp that's too dim on thin cable trades once some is swapped for thick"
   expect tab.texts(css(".lamp.trading")) == ["77%"]
   expect tab.texts(css(".stall.trading .name")) == ["Juma"]
 }
+
+test "sliding the clock shows the loads at that moment" {
+  tab = open_tab("/")
+  expect tab.texts(css("#clock")) == ["20:00"]
+  draw(tab, [:c2, :c3, :west, :b4, :b5])
+  draw(tab, [:c3, :d3])
+  tab.type("Time of evening", "11")
+  expect tab.texts(css("#clock")) == ["19:50"]
+  expect tab.texts(css(".load")) == ["0.2 kW", "0.2 kW"]
+  expect tab.texts(css(".stall.closed .name")) == ["Juma"]
+}

@@ -11,3 +11,5 @@ pub var tick: Tick = night_of(:monday).market.rush_hour()
 pub live tonight = night_of(@day)
 
 pub fn adopt(take next: Plan) { @laid = next }
+
+pub fn look_at(moment: Tick) { @tick = moment }

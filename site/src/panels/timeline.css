@@ -1,0 +1,18 @@
+.timeline {
+  display: flex;
+  align-items: center;
+  gap: 0.9rem;
+  height: 2.25rem;
+  padding-inline: 1rem;
+  background: #26244a;
+  font-size: 0.875rem;
+  white-space: nowrap;
+}
+
+#clock { font-size: 1.15rem; font-variant-numeric: tabular-nums }
+input { flex: 1; min-width: 0 }
+span b { color: var(--lamp) }
+
+@media (max-width: 640px) {
+  .timeline { gap: 0.5rem; padding-inline: 0.6rem; font-size: 0.75rem }
+}
