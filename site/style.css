@@ -16,6 +16,17 @@
   --alarm: #ff6f7d;
   --thick: #ff9352;
   --thin: #6fe3e0;
+
+  /* Stet's own parts take the same night colors. */
+  --background: #100f24;
+  --foreground: #fff3dc;
+  --card: #1b1a36;
+  --popover: #1b1a36;
+  --muted: #26244a;
+  --muted-foreground: #b4b0d4;
+  --secondary: #26244a;
+  --accent: #26244a;
+  --border: #34325a;
 }
 
 html, body { background: var(--night); color: var(--cream) }

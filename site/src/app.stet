@@ -1,6 +1,7 @@
 import ./game
 import ./map/market_map { MarketMap }
 import ./panels/advice { Advice }
+import ./panels/results { Results }
 import ./panels/seafront { Seafront }
 import ./panels/timeline { Timeline }
 import ./panels/toolbar { Toolbar }
@@ -23,5 +24,6 @@ view Page() {
       <h2>{game.tonight.title}</h2>
       <p>{game.tonight.story}</p>
     </hgroup>
+    if game.phase == :over { <Results/> }
   </main>
 }

@@ -1,15 +1,66 @@
 // The state of the game: which night it is, the plan for it, and the time on the clock.
-import ./rules/clock { Tick }
-import ./rules/night { Day }
+import ./rules/clock { Tick, midnight }
+import ./rules/evening { Diary }
+import ./rules/night { Day, Score }
 import ./rules/plan { Plan }
 import ./rules/week { night_of }
+
+const tick_length = 500ms
+
+pub type Phase = planning | playing | over
 
 pub var day = Day.monday
 pub var laid = night_of(:monday).plan_with([])
 pub var tick: Tick = night_of(:monday).market.rush_hour()
+pub var phase = Phase.planning
+
+// Each stall's whole evening is worked out as the market opens, and kept until the plan changes.
+pub var diaries: List<Diary> = []
 
 pub live tonight = night_of(@day)
 
-pub fn adopt(take next: Plan) { @laid = next }
+// How much of the diaries the player has seen.
+pub live played_to: Tick = if @phase == :playing { @tick } else { midnight }
 
-pub fn look_at(moment: Tick) { @tick = moment }
+pub live score = Score {
+  meals: u16(@diaries.sum(diary => diary.meals_before(@played_to))),
+  meters: u16(@laid.total_used()),
+}
+
+task run_clock {
+  run while @phase == :playing
+
+  loop {
+    await sleep(tick_length)
+    if @tick + 1 < midnight { @tick += 1 } else { close_market() }
+  }
+}
+
+pub fn adopt(take next: Plan) {
+  if @phase != :planning or next.wires.cables == @laid.wires.cables { return }
+  @laid = next
+  @diaries = []
+}
+
+pub fn look_at(moment: Tick) {
+  if @phase == :planning { @tick = moment }
+}
+
+pub fn open_market() {
+  market = @tonight.market
+  @diaries = market.stalls.map(stall => market.diary(@laid.wires, stall))
+  @tick = 0
+  @phase = :playing
+}
+
+pub fn close_market() {
+  @tick = midnight
+  @phase = :over
+}
+
+// After a whole evening, the clock goes back to the first moment that something went wrong.
+pub fn return_to_planning() {
+  if @phase == :playing { @diaries = [] }
+  @tick = @diaries.filter_map(diary => diary.first_trouble()).min() else @tonight.market.rush_hour()
+  @phase = :planning
+}

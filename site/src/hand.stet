@@ -19,6 +19,12 @@ live outcome = game.laid.after(@tool, @stroke)
 pub live preview = if @outcome is :accepted(next) { next } else { game.laid }
 pub live refusal: Refusal? = if @outcome is :refused(why) { why } else { @last_refusal }
 
+task let_go_on_change {
+  restart on game.day, game.phase
+
+  cancel()
+}
+
 // A release that happens in another window is never reported.
 task let_go_on_blur {
   loop {
@@ -35,6 +41,7 @@ pub fn pick_up(chosen: Tool) {
 pub fn target_at(point: Point) -> Target { @motion.target_at(game.tonight, point) }
 
 pub fn press(target: Target) {
+  if game.phase != :planning { return }
   @last_refusal = none
   @motion = @motion.pressed(target)
 }

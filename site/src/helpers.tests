@@ -27,3 +27,25 @@ pub fn reels(tab: BrowserTab) -> List<Int> {
 }
 
 pub fn advice(tab: BrowserTab) -> Text { tab.texts(css("#advice")).join("") }
+
+// This is Monday's network all in thin cable, except for the 18 m to Asha. Juma is too dim in it.
+pub fn wire_monday_badly(tab: BrowserTab) {
+  draw(tab, [:c2, :c3, :west, :b4, :b5])
+  draw(tab, [:c3, :d3])
+  tab.click("Thick cable")
+  draw(tab, [:c2, :b2])
+}
+
+// This sells all of Monday's meals, with 28 m of thick cable and 60 m of thin.
+pub fn wire_monday_well(tab: BrowserTab) {
+  tab.click("Thick cable")
+  draw(tab, [:c2, :c3, :west])
+  tab.click("Thin cable")
+  draw(tab, [:west, :b4, :b5])
+  draw(tab, [:b2, :c2, :c3, :d3])
+}
+
+pub fn skip_evening(tab: BrowserTab) {
+  tab.click("Open the market")
+  tab.click("Skip to midnight")
+}

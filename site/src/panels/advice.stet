@@ -1,9 +1,31 @@
 // The line under the map, which says what has just happened or what to try next.
 import ../game
 import ../hand
+import ../rules/evening { Status }
 import ../rules/plan { Refusal }
+import ../words
 
-live advice = if hand.refusal is some(refusal) { explain(refusal) } else { next_step() }
+live readings = game.tonight.market.readings(hand.preview.wires, game.tick)
+
+live advice = if game.phase != :planning {
+  commentary()
+} else if hand.refusal is some(refusal) {
+  explain(refusal)
+} else {
+  next_step()
+}
+
+fn names_of(status: Status) -> Text? {
+  words.listed(@readings.filter(now => now.status == status).map(now => now.stall.name))
+}
+
+fn commentary() -> Text {
+  if names_of(:too_dim) is some(names) { return "It's too dim for {names} to trade." }
+  if names_of(:unpowered) is some(names) { return "No power reaches {names}." }
+  open = game.tonight.market.stalls.filter(stall => stall.is_open(game.tick))
+  newest = open.max_by(stall => stall.opens) else return "The market has closed. Usiku mwema!"
+  "Karibu! {newest.name} is serving {newest.dish.label.lower_ascii()}, and every lamp is bright."
+}
 
 fn explain(refusal: Refusal) -> Text {
   match refusal {
@@ -26,7 +48,19 @@ fn next_step() -> Text {
     return "Drag from the yellow generator, along the walkways, to a stall's lamp."
   }
 
-  "You can branch off at any post."
+  if names_of(:too_dim) is some(names) {
+    return "It's too dim for {names}. Go over busy cable with the thick reel, or share less of it."
+  }
+
+  if names_of(:unpowered) is some(names) {
+    return "No power reaches {names} yet. You can branch off at any post."
+  }
+
+  if names_of(:trading) is none {
+    return "Every stall is closed now. Slide the clock back to see the lamps."
+  }
+
+  "Every open stall is bright. Slide the clock to check other hours, or open the market."
 }
 
 pub view Advice() {

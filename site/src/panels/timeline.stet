@@ -9,6 +9,7 @@ pub view Timeline() {
       type="range"
       aria-label="Time of evening"
       aria-valuetext={time_text(game.tick)}
+      disabled={game.phase != :planning}
       min="0"
       max={midnight}
       value={game.tick}

@@ -22,3 +22,8 @@
 .spokes { stroke: #5b5788; stroke-width: 2 }
 .rim { fill: none; stroke: var(--haze); stroke-width: 2 }
 .hub { fill: var(--haze) }
+
+.toolbar:focus { outline: none }
+.open { height: 3.4rem; font-size: 1rem; font-weight: 700 }
+#meals { margin-block: 0; color: var(--haze) }
+#meals b { color: var(--lamp); font: 2.2rem/1 var(--font-heading) }

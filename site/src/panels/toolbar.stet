@@ -1,14 +1,32 @@
 import icons { Icon }
+import ../game
 import ../hand
 import ../rules/network { Gauge }
 
 pub view Toolbar() {
-  <div class="toolbar">
-    for gauge in Gauge.all { <Reel gauge={gauge}/> }
-    <button class="tool" aria-pressed={hand.tool == :winder} on.click={hand.pick_up(:winder)}>
-      <Icon name={icons.eraser}/>"Wind in"
-    </button>
+  <div class="toolbar" tabindex="-1">
+    if game.phase == :planning { <PlanningTools/> } else { <EveningTools/> }
   </div>
+}
+
+view PlanningTools() {
+  for gauge in Gauge.all { <Reel gauge={gauge}/> }
+  <button class="tool" aria-pressed={hand.tool == :winder} on.click={hand.pick_up(:winder)}>
+    <Icon name={icons.eraser}/>"Wind in"
+  </button>
+  <button class="primary open end" on.click={game.open_market()}>
+    <Icon name={icons.play}/>"Open the market"
+  </button>
+}
+
+view EveningTools() {
+  <button class="tool" on.click={game.return_to_planning()}>
+    <Icon name={icons.square}/>"Stop"
+  </button>
+  <button class="tool" on.click={game.close_market()}>
+    <Icon name={icons.fast_forward}/>"Skip to midnight"
+  </button>
+  <p id="meals" class="end"><b>"{game.score.meals}"</b>" meals sold"</p>
 }
 
 // The reel turns and empties as cable is paid out.

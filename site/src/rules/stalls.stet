@@ -2,13 +2,13 @@ import ./clock { Tick }
 import ./gardens { Post }
 import ./geometry { Point }
 
-pub table Dish | label: Str       | watts: u16 | meals_per_tick: u8 {
-  coffee       | "Spiced coffee"  | 200        | 1
-  juice        | "Cane juice"     | 400        | 2
-  soup         | "Urojo soup"     | 600        | 3
-  pizza        | "Zanzibar pizza" | 1000       | 4
-  skewers      | "Mishkaki grill" | 1400       | 5
-  seafood      | "Seafood grill"  | 1800       | 6
+pub table Dish | label: Str         | watts: u16 | meals_per_tick: u8 {
+  coffee       | "Spiced coffee"    | 200        | 1
+  juice        | "Cane juice"       | 400        | 2
+  soup         | "Urojo soup"       | 600        | 3
+  pizza        | "Zanzibar pizza"   | 1000       | 4
+  skewers      | "Grilled mishkaki" | 1400       | 5
+  seafood      | "Grilled seafood"  | 1800       | 6
 }
 
 // Where a stall stands, measured from its post.

@@ -1,0 +1,75 @@
+// How the evening went.
+import widgets/dialog { AlertDialog }
+import ../game
+import ../rules/clock { time_text }
+import ../rules/evening { Diary }
+import ../rules/night { Goal, Night, Score }
+import ./lanterns { Lantern, Lanterns }
+
+table verdict(lanterns: Int, is_new_record: Bool) -> Str {
+  0 | _     => "A dark night"
+  1 | _     => "Some went home hungry"
+  2 | _     => "Everybody ate"
+  _ | false => "Hongera! A fundi's work"
+  _ | true  => "Hongera! You beat the fundi"
+}
+
+fn describe(goal: Goal, tonight: Night) -> Text {
+  match goal {
+    :most_meals => "Sell {tonight.fair_meals()} meals"
+    :every_meal => "Sell all {tonight.market.most_meals()} meals"
+    :record => "Sell them all with {tonight.record_meters()} m of cable or less"
+  }
+}
+
+fn complaint(diary: Diary) -> Text? {
+  tick = try diary.first_trouble()
+  cause = if diary.statuses[tick] == :unpowered {
+    "had no power"
+  } else {
+    "went dim at {time_text(tick)}"
+  }
+
+  "{diary.stall.name} {cause}, and lost {diary.meals_lost().with_noun("meal", "meals")}."
+}
+
+pub view Goals(score: Score?) {
+  <ul class="goals">
+    for goal in Goal.all {
+      is_met = score is some(scored) and game.tonight.is_met(goal, scored)
+      <li class.met={is_met}><Lantern is_lit={is_met}/>{describe(goal, game.tonight)}</li>
+    }
+  </ul>
+}
+
+pub view Results() {
+  live lit = game.tonight.lanterns(game.score)
+
+  <AlertDialog
+    class="results"
+    aria-label="The evening's takings"
+    on.close={game.return_to_planning()}
+  >
+    <div class="prize"><Lanterns lit={@lit}/></div>
+    <h2>{verdict(@lit, game.score.meters < game.tonight.record_meters())}</h2>
+    <dl class="takings">
+      <div>
+        <dt>"Meals sold"</dt>
+        <dd class="figure">"{game.score.meals}"</dd>
+        <dd>"of {game.tonight.market.most_meals()}"</dd>
+      </div>
+      <div>
+        <dt>"Cable used"</dt>
+        <dd class="figure">"{game.score.meters} m"</dd>
+        <dd>"{game.laid.used(:thick)} m thick, {game.laid.used(:thin)} m thin"</dd>
+      </div>
+    </dl>
+    <Goals score={game.score}/>
+    <ul class="complaints">
+      for line in game.diaries.filter_map(complaint) { <li>{line}</li> }
+    </ul>
+    <footer>
+      <button on.click={game.return_to_planning()}>"Back to the cables"</button>
+    </footer>
+  </AlertDialog>
+}
