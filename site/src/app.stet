@@ -1,4 +1,6 @@
+import widgets/tooltips { Tooltips }
 import ./game
+import ./keys
 import ./map/market_map { MarketMap }
 import ./panels/advice { Advice }
 import ./panels/results { Results }
@@ -7,7 +9,7 @@ import ./panels/timeline { Timeline }
 import ./panels/toolbar { Toolbar }
 
 view Page() {
-  <main>
+  <main on.keydown={keys.press(event)}>
     <header>
       <h1>"Lights for the " <em>"Night Market"</em></h1>
     </header>
@@ -25,5 +27,6 @@ view Page() {
       <p>{game.tonight.story}</p>
     </hgroup>
     if game.phase == :over { <Results/> }
+    <Tooltips/>
   </main>
 }

@@ -1,4 +1,5 @@
 // The state of the game: which night it is, the plan for it, and the time on the clock.
+import extra/undo
 import ./rules/clock { Tick, midnight }
 import ./rules/evening { Diary }
 import ./rules/night { Day, Score }
@@ -17,7 +18,11 @@ pub var phase = Phase.planning
 // Each stall's whole evening is worked out as the market opens, and kept until the plan changes.
 pub var diaries: List<Diary> = []
 
+var history = undo.History<Plan>.new()
+
 pub live tonight = night_of(@day)
+pub live can_undo = @phase == :planning and @history.can_undo()
+pub live can_redo = @phase == :planning and @history.can_redo()
 
 // How much of the diaries the player has seen.
 pub live played_to: Tick = if @phase == :playing { @tick } else { midnight }
@@ -38,9 +43,22 @@ task run_clock {
 
 pub fn adopt(take next: Plan) {
   if @phase != :planning or next.wires.cables == @laid.wires.cables { return }
+  @history.record(@laid)
   @laid = next
-  @diaries = []
+  plan_changed()
 }
+
+pub fn wind_in_everything() { adopt(@tonight.plan_with([])) }
+
+pub fn step_back() {
+  if @can_undo and @history.undo(edit @laid) { plan_changed() }
+}
+
+pub fn step_forward() {
+  if @can_redo and @history.redo(edit @laid) { plan_changed() }
+}
+
+fn plan_changed() { @diaries = [] }
 
 pub fn look_at(moment: Tick) {
   if @phase == :planning { @tick = moment }

@@ -20,7 +20,7 @@ pub live preview = if @outcome is :accepted(next) { next } else { game.laid }
 pub live refusal: Refusal? = if @outcome is :refused(why) { why } else { @last_refusal }
 
 task let_go_on_change {
-  restart on game.day, game.phase
+  restart on game.day, game.phase, game.laid
 
   cancel()
 }

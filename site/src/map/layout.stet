@@ -17,7 +17,8 @@ task follow_window {
   }
 }
 
-fn on_screen(point: Point) -> Point {
+// Flipping twice changes nothing, so this also takes a point of the screen back to the map.
+pub fn on_screen(point: Point) -> Point {
   if @is_flipped { Point { x: point.y, y: point.x } } else { point }
 }
 

@@ -8,3 +8,9 @@ svg {
   stroke-linecap: round;
   stroke-linejoin: round;
 }
+
+svg:focus { outline: none }
+svg:focus-visible { outline: 2px solid var(--haze); outline-offset: -2px }
+
+.cursor { display: none; fill: none; stroke: #fff; stroke-width: 4 }
+svg:focus .cursor { display: inline }

@@ -1,6 +1,8 @@
 import ../game
 import ../hand
-import ../rules/gesture { Target }
+import ../rules/gardens { Post }
+import ../rules/geometry { Point }
+import ../rules/gesture { Target, post_toward }
 import ./cables { Cables, Generator, Stroke }
 import ./ground { Ground }
 import ./lamps { Glow, GlowGradient, Lamp }
@@ -10,11 +12,21 @@ import ./stall_picture { StallPicture }
 // The id of the pointer that's drawing. Any other finger is ignored until it's lifted.
 var drawing_pointer: Int? = none
 
+// The post that the arrow keys have moved to, for someone who's drawing by keyboard.
+var cursor: Post? = none
+
+task forget_cursor {
+  restart on game.day
+
+  @cursor = none
+}
+
 fn target_of(event: PointerEvent) -> Target { hand.target_at(layout.point_under(event)) }
 
 fn press(event: PointerEvent) {
   if event.button != 0 or is_second_finger(event) { return }
   @drawing_pointer = event.id
+  @cursor = none
   hand.press(target_of(event))
 }
 
@@ -24,6 +36,20 @@ fn lift(event: PointerEvent, is_interrupted: Bool = false) {
   if @drawing_pointer != event.id { return }
   @drawing_pointer = none
   if is_interrupted { hand.cancel() } else { hand.release() }
+}
+
+fn move_cursor(x: F64, y: F64) {
+  direction = layout.on_screen(Point { x, y })
+  post = post_toward(game.tonight.open_posts(), @cursor else game.tonight.generator, direction)
+  @cursor = post
+  hand.move(:post(post))
+}
+
+fn click_cursor() {
+  post = @cursor else game.tonight.generator
+  @cursor = post
+  hand.press(:post(post))
+  hand.release()
 }
 
 pub view MarketMap() {
@@ -36,6 +62,13 @@ pub view MarketMap() {
     viewBox="0 0 {layout.size.x} {layout.size.y}"
     role="application"
     aria-label="Map of the market"
+    aria-description="Move between posts with the arrow keys, and press Enter at each end of a stroke."
+    tabindex="0"
+    on.keydown.left.prevent={move_cursor(-1.0, 0.0)}
+    on.keydown.right.prevent={move_cursor(1.0, 0.0)}
+    on.keydown.up.prevent={move_cursor(0.0, -1.0)}
+    on.keydown.down.prevent={move_cursor(0.0, 1.0)}
+    on.keydown.enter={if not event.repeat { click_cursor() }}
     on.pointerdown={press(event)}
     on.pointermove={if not is_second_finger(event) { hand.move(target_of(event)) }}
     on.pointerup={lift(event)}
@@ -52,6 +85,7 @@ pub view MarketMap() {
         <StallPicture stall={now.stall} status={now.status}/>
         <Lamp reading={now} mark={@market.mark}/>
       }
+      if @cursor is some(post) { <circle class="cursor" cx={post.x} cy={post.y} r="33"/> }
     </g>
   </svg>
 }

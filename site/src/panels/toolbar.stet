@@ -14,9 +14,33 @@ view PlanningTools() {
   <button class="tool" aria-pressed={hand.tool == :winder} on.click={hand.pick_up(:winder)}>
     <Icon name={icons.eraser}/>"Wind in"
   </button>
+  <div class="edits">
+    <IconButton
+      label="Undo"
+      icon={icons.undo_2}
+      disabled={not game.can_undo}
+      on.click={game.step_back()}
+    />
+    <IconButton
+      label="Redo"
+      icon={icons.redo_2}
+      disabled={not game.can_redo}
+      on.click={game.step_forward()}
+    />
+    <IconButton
+      label="Wind in everything"
+      icon={icons.trash_2}
+      disabled={game.laid.wires.cables.is_empty()}
+      on.click={game.wind_in_everything()}
+    />
+  </div>
   <button class="primary open end" on.click={game.open_market()}>
     <Icon name={icons.play}/>"Open the market"
   </button>
+}
+
+view IconButton(label: Str, icon: icons.Drawing, ...button) {
+  <button class="ghost icon" aria-label={label} data-tip={label} ...><Icon name={icon}/></button>
 }
 
 view EveningTools() {
