@@ -29,7 +29,10 @@ hgroup { grid-area: story; margin: 0 }
 h2 { margin: 0; font-size: 1.5rem; font-weight: 400 }
 hgroup p { margin: 0.25rem 0 0; color: var(--haze); font-size: 0.875rem }
 
-.board { grid-area: board }
+aside { grid-area: aside; display: grid; align-content: start; gap: 0.5rem }
+#best { margin: 0; color: var(--haze); font-size: 0.8rem }
+
+.board { grid-area: board; margin: 0; padding: 0 }
 .scene { position: relative; overflow: hidden; border-radius: 14px }
 
 @media (max-width: 1050px) {

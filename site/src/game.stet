@@ -1,5 +1,6 @@
 // The state of the game: which night it is, the plan for it, and the time on the clock.
 import extra/undo
+import ./progress
 import ./rules/clock { Tick, midnight }
 import ./rules/evening { Diary }
 import ./rules/night { Day, Score }
@@ -10,9 +11,9 @@ const tick_length = 500ms
 
 pub type Phase = planning | playing | over
 
-pub var day = Day.monday
-pub var laid = night_of(:monday).plan_with([])
-pub var tick: Tick = night_of(:monday).market.rush_hour()
+pub var day = progress.last_day()
+pub var laid = saved_plan(@day)
+pub var tick: Tick = night_of(@day).market.rush_hour()
 pub var phase = Phase.planning
 
 // Each stall's whole evening is worked out as the market opens, and kept until the plan changes.
@@ -41,6 +42,29 @@ task run_clock {
   }
 }
 
+// If another tab changes this night's cables, this one follows, so as not to save over them.
+task follow_other_tabs {
+  restart on progress.outside_changes
+
+  if saved_plan(@day).wires.cables != @laid.wires.cables { begin(@day) }
+}
+
+fn saved_plan(chosen: Day) -> Plan { night_of(chosen).plan_with(progress.cables(chosen)) }
+
+fn begin(chosen: Day) {
+  @day = chosen
+  @laid = saved_plan(chosen)
+  @history.clear()
+  @diaries = []
+  return_to_planning()
+}
+
+pub fn go_to(chosen: Day) {
+  if chosen == @day { return }
+  progress.save_day(chosen)
+  begin(chosen)
+}
+
 pub fn adopt(take next: Plan) {
   if @phase != :planning or next.wires.cables == @laid.wires.cables { return }
   @history.record(@laid)
@@ -58,7 +82,10 @@ pub fn step_forward() {
   if @can_redo and @history.redo(edit @laid) { plan_changed() }
 }
 
-fn plan_changed() { @diaries = [] }
+fn plan_changed() {
+  @diaries = []
+  progress.save_cables(@day, @laid.wires.cables)
+}
 
 pub fn look_at(moment: Tick) {
   if @phase == :planning { @tick = moment }
@@ -74,6 +101,7 @@ pub fn open_market() {
 pub fn close_market() {
   @tick = midnight
   @phase = :over
+  progress.save_score(@day, @score)
 }
 
 // After a whole evening, the clock goes back to the first moment that something went wrong.

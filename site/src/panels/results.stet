@@ -70,6 +70,9 @@ pub view Results() {
     </ul>
     <footer>
       <button on.click={game.return_to_planning()}>"Back to the cables"</button>
+      if @lit > 0 and game.day.next() is some(tomorrow) {
+        <button class="primary" on.click={game.go_to(tomorrow)}>"Next night"</button>
+      }
     </footer>
   </AlertDialog>
 }

@@ -1,4 +1,5 @@
 // The seafront gardens: the posts that cable is strung between, and the walkways that it follows.
+import json { Json }
 import ./geometry { Point }
 
 pub const width = 1120.0
@@ -42,6 +43,8 @@ pub table Post | x: F64 | y: F64 {
   d6           | 922.0  | 572.0
   d7           | 1058.0 | 560.0
 }
+
+Post is Json
 
 pub fn Post.point(self) -> Point { Point { x: @x, y: @y } }
 

@@ -3,6 +3,7 @@
 // With no loops, each cable parts its posts into two sides that only it connects. Every cable
 // remembers its far side, so asking what lies beyond it takes no search, and proving that there's
 // no loop takes no induction. walks.stet proves that these sides mean what they say.
+import json { Json }
 import ./gardens { Post, Walkway }
 
 // A cable dims the lamps beyond it by its resistance, in millionths, for each watt and meter.
@@ -10,6 +11,8 @@ pub table Gauge | label: Str | resistance: u8 {
   thick         | "Thick"    | 1
   thin          | "Thin"     | 4
 }
+
+Gauge is Json
 
 pub data Cable { walkway: Walkway, gauge: Gauge }
 

@@ -1,4 +1,5 @@
 // One night's puzzle, and how an attempt at it is scored.
+import json { Json }
 import ./evening { Market }
 import ./gardens { Post, Walkway, walkways }
 import ./network { Cable }
@@ -13,6 +14,10 @@ pub table Day | label: Str {
   saturday    | "Sat"
   sunday      | "Sun"
 }
+
+Day is Json
+
+pub fn Day.next(self) -> Day? { Day.all.get(Int(self) + 1) }
 
 pub type Obstacle = tide | audience
 
@@ -54,7 +59,7 @@ pub fn Night.plan_with(self, cables: [Cable]) -> Plan {
   laid
 }
 
-pub data Score { meals: u16, meters: u16 }
+pub data Score is Json { meals: u16, meters: u16 }
 
 pub fn Score.beats(self, other: Score) -> Bool {
   @meals > other.meals or (@meals == other.meals and @meters < other.meters)

@@ -1,0 +1,66 @@
+import test_tabs { css, open_blank_tab, open_tab, wait }
+import ./helpers { draw, reels, skip_evening, wire_monday_well }
+
+with test_tabs
+
+test "each night keeps its own cables and lanterns, through a reload" {
+  tab = open_tab("/")
+  wire_monday_well(tab)
+  skip_evening(tab)
+  tab.click("Next night")
+  expect reels(tab) == [80, 125] and tab.is_disabled("Undo")
+  draw(tab, [:d4, :d3])
+  tab.reload()
+  expect tab.texts(css("h2")) == ["Branching out"] and reels(tab) == [80, 104]
+  tab.click(css(".day", text: "Mon"))
+  expect reels(tab) == [2, 20]
+  expect tab.count(css(".week .lit")) == 3 and tab.count(css("[aria-selected=true] .lit")) == 3
+}
+
+test "a worse evening doesn't replace the best" {
+  tab = open_tab("/")
+  skip_evening(tab)
+  tab.click("Back to the cables")
+  wire_monday_well(tab)
+  skip_evening(tab)
+  tab.click("Back to the cables")
+  tab.click("Undo")
+  skip_evening(tab)
+  tab.click("Back to the cables")
+  expect tab.texts(css("#best")) == ["Your best is 300 meals with 88 m of cable."]
+}
+
+test "leaving in the middle of an evening scores neither night" {
+  tab = open_tab("/")
+  wire_monday_well(tab)
+  tab.click("Open the market")
+  tab.click(css(".day", text: "Sun"))
+  wait(30s)
+  expect tab.is_visible("Open the market") and tab.count(css(".week .lit")) == 0
+}
+
+test "two tabs add to the same plan" {
+  (first, second) = (open_tab("/"), open_tab("/"))
+  draw(first, [:c2, :b2])
+  draw(second, [:c2, :c3])
+  expect reels(first) == [30, 48] and reels(second) == [30, 48]
+  expect first.is_disabled("Undo")
+}
+
+test "saved cables that loop, cross a lawn or overrun a reel are left out" {
+  thin =
+    [("c4", "c5"), ("c5", "d4"), ("d4", "c4"), ("a1", "d7")].map(ends => saved_cable(ends, "thin"))
+  thick = [("a1", "a2"), ("a2", "a3"), ("a3", "a4")].map(ends => saved_cable(ends, "thick"))
+  tab = open_blank_tab()
+  tab.store(
+    :local,
+    "night-market",
+    `{"nights":[["monday",{"cables":[` + (thin + thick).join(",") + "]}]]}",
+  )
+  tab.visit("/")
+  expect reels(tab) == [2, 49]
+}
+
+fn saved_cable(ends: (Str, Str), gauge: Str) -> Text {
+  json.fill(`{"from": ?, "to": ?, "gauge": ?}`, ends.0, ends.1, gauge)
+}
