@@ -4,6 +4,7 @@ import ./game
 import ./keys
 import ./map/market_map { MarketMap }
 import ./panels/advice { Advice }
+import ./panels/ledger { Ledger }
 import ./panels/results { Goals, Results }
 import ./panels/seafront { Seafront }
 import ./panels/timeline { Timeline }
@@ -35,6 +36,7 @@ view Page() {
       if progress.best(game.day) is some(best) {
         <p id="best">"Your best is {best.meals} meals with {best.meters} m of cable."</p>
       }
+      <Ledger/>
     </aside>
     if game.phase == :over { <Results/> }
     <Tooltips/>

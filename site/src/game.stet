@@ -5,6 +5,7 @@ import ./rules/clock { Tick, midnight }
 import ./rules/evening { Diary }
 import ./rules/night { Day, Score }
 import ./rules/plan { Plan }
+import ./rules/stalls { Stall }
 import ./rules/week { night_of }
 
 const tick_length = 500ms
@@ -97,6 +98,8 @@ pub fn open_market() {
   @tick = 0
   @phase = :playing
 }
+
+pub fn diary_of(stall: Stall) -> Diary? { @diaries.first_where(diary => diary.stall == stall) }
 
 pub fn close_market() {
   @tick = midnight

@@ -1,0 +1,26 @@
+import test_tabs { css, open_tab, wait }
+import ../helpers { skip_evening, wire_monday_badly }
+
+with test_tabs
+
+test "the ledger fills in only as far as the evening has got" {
+  tab = open_tab("/")
+  wire_monday_badly(tab)
+  tab.click("Open the market")
+  wait(7200ms)
+  expect tab.texts(css("tbody tr"))
+    == ["Asha 1.0 kW 56/120", "Babu 0.2 kW 14/36", "Juma 1.8 kW 0/144"]
+  expect tab.attribute(css("tbody tr:nth-child(3) .open"), "d") == "M12 0H36"
+  expect tab.attribute(css("tbody tr:nth-child(3) .lost"), "d") == "M12 0h1M13 0h1"
+  expect tab.attribute(css("tbody tr:nth-child(3) .traded"), "d") == ""
+}
+
+test "the last evening stays in the ledger until the plan changes" {
+  tab = open_tab("/")
+  wire_monday_badly(tab)
+  skip_evening(tab)
+  tab.click("Back to the cables")
+  expect tab.texts(css("tbody tr"))[0] == "Asha 1.0 kW 120/120"
+  tab.click("Undo")
+  expect tab.texts(css("tbody tr"))[0] == "Asha 1.0 kW 0/120"
+}
