@@ -1,5 +1,5 @@
 import test_tabs { css, open_tab }
-import ./helpers { draw }
+import ./helpers { advice, draw }
 
 with test_tabs
 
@@ -37,4 +37,12 @@ test "sliding the clock shows the loads at that moment" {
   expect tab.texts(css("#clock")) == ["19:50"]
   expect tab.texts(css(".load")) == ["0.2 kW", "0.2 kW"]
   expect tab.texts(css(".stall.closed .name")) == ["Juma"]
+}
+
+test "a stall with no cable is pointed out even while it's closed" {
+  tab = open_tab("/")
+  draw(tab, [:b2, :c2, :c3, :d3])
+  tab.type("Time of evening", "0")
+  expect advice(tab) == "No power reaches Juma yet. You can branch off at any post."
+  expect tab.attribute(css(".lamp.unwired"), "data-stall") == "Juma"
 }

@@ -10,11 +10,12 @@
 .mark { stroke: #fff; stroke-width: 2.5 }
 text { font-size: 15px; font-weight: 700; letter-spacing: -0.04em; fill: currentColor }
 
-.unpowered .housing { stroke: var(--cream); stroke-width: 1.5 }
-
 .lamp.closed { color: #8b86b4 }
 .closed .glass { fill: #211e38 }
 .closed .mark { display: none }
+
+.lamp.unwired { color: var(--cream) }
+.unwired .housing { stroke: var(--cream); stroke-width: 1.5 }
 
 .lamp.trading { color: #3d2200 }
 .trading .glass { fill: #fff0b8 }

@@ -13,7 +13,7 @@ pub view GlowGradient() {
 
 // The pool of light on the ground, and the string of bulbs that ties a stall to its lamp.
 pub view Glow(reading: Reading) {
-  Reading { stall, status, percent } = reading
+  Reading { stall, status, percent, .. } = reading
 
   // Squaring makes the few percent that matter easy to see.
   strength = if status == :closed { 0.0 } else { F64(percent * percent) / 10_000.0 }
@@ -34,10 +34,10 @@ pub view Glow(reading: Reading) {
 
 // The ring round a lamp fills clockwise with its brightness, and has a notch at the mark.
 pub view Lamp(reading: Reading, mark: Int) {
-  Reading { stall, status, percent } = reading
+  Reading { stall, status, percent, is_wired } = reading
 
   <At point={stall.post.point()}>
-    <g class="lamp {status.name}" data-stall={stall.name}>
+    <g class="lamp {status.name}" class.unwired={not is_wired} data-stall={stall.name}>
       <circle class="housing" r="27"/>
       <circle class="glass" r="19.5"/>
       if status is :trading | :too_dim {
@@ -51,7 +51,7 @@ pub view Lamp(reading: Reading, mark: Int) {
         <text y="5">"{percent}%"</text>
       } else {
         <g transform="translate(-12 -12)">
-          <Icon name={if status == :closed { icons.moon } else { icons.lightbulb }}/>
+          <Icon name={if is_wired { icons.moon } else { icons.lightbulb }}/>
         </g>
       }
       <path class="mark" d="M0-21V-31" transform="rotate({mark * 360 / 100})"/>

@@ -52,7 +52,8 @@ fn next_step() -> Text {
     return "It's too dim for {names}. Go over busy cable with the thick reel, or share less of it."
   }
 
-  if names_of(:unpowered) is some(names) {
+  if words.listed(@readings.filter(now => not now.is_wired).map(now => now.stall.name))
+      is some(names) {
     return "No power reaches {names} yet. You can branch off at any post."
   }
 

@@ -25,13 +25,14 @@ pub fn Market.status(self, wires: Network, stall: Stall, tick: Int) -> Status {
 }
 
 // What a stall and its lamp show at one moment.
-pub data Reading { stall: Stall, status: Status, percent: Int }
+pub data Reading { stall: Stall, status: Status, percent: Int, is_wired: Bool }
 
 pub fn Market.readings(self, wires: Network, tick: Tick) -> List<Reading> {
   @stalls.map(stall => Reading {
     stall,
     status: @status(wires, stall, tick),
     percent: power.shown_percent(@lamp(wires, stall, tick)),
+    is_wired: wires.is_powered(stall.post),
   })
 }
 
