@@ -1,4 +1,4 @@
-import test_tabs { css, open_tab }
+import test_tabs { css, open_tab, wait }
 import ./helpers { advice, draw }
 
 with test_tabs
@@ -45,4 +45,21 @@ test "a stall with no cable is pointed out even while it's closed" {
   tab.type("Time of evening", "0")
   expect advice(tab) == "No power reaches Juma yet. You can branch off at any post."
   expect tab.attribute(css(".lamp.unwired"), "data-stall") == "Juma"
+}
+
+test "a walkway shows its length, and its cable says how much light it takes" {
+  tab = open_tab("/")
+  expect tab.texts(css(".distance"))[..2] == ["14m", "14m"]
+  draw(tab, [:c2, :b2])
+  tab.hover(css(".load"))
+  wait(1s)
+  expect tab.is_visible("These 18 m take 7.2% from each lamp beyond them.")
+}
+
+test "diners come only to stalls that are trading" {
+  tab = open_tab("/")
+  draw(tab, [:c2, :c3, :d3])
+  expect tab.count(css(".diner")) == 0
+  tab.click("Open the market")
+  expect tab.count(css(".diner")) == 2
 }

@@ -1,7 +1,7 @@
 import ../hand
 import ../rules/clock { Tick }
 import ../rules/evening { Market }
-import ../rules/gardens { Post }
+import ../rules/gardens { Post, Walkway }
 import ../rules/network { Network }
 import ../rules/power
 import ../words
@@ -14,12 +14,24 @@ pub view Cables(wires: Network, market: Market, tick: Tick) {
       <path class="casing" d={path_along([cable.walkway])}/>
       <path class="core" d={path_along([cable.walkway])}/>
       if watts > 0 {
+        lost = F64(power.loss(wires, market.stalls, tick, i)) / F64(power.one_percent)
         <At point={cable.walkway.middle()}>
-          <rect class="tag" x="-27" y="-10" width="54" height="20" rx="10"/>
-          <text class="load" y="4.5">{words.kilowatts(watts)}</text>
+          <g data-tip="These {cable.walkway.meters} m take {lost.to_fixed(1)}% from each lamp beyond them.">
+            <rect class="tag" x="-26" y="-10" width="52" height="20" rx="10"/>
+            <text class="load" y="4.5">{words.kilowatts(watts)}</text>
+          </g>
         </At>
       }
     </g>
+  }
+}
+
+// The length of each walkway that could still take a cable.
+pub view Distances(open: [Walkway], wires: Network) {
+  for i, walkway in open key i {
+    if wires.index_of(walkway) is none {
+      <At point={walkway.middle()}><text class="distance" y="4">"{walkway.meters}m"</text></At>
+    }
   }
 }
 
@@ -34,11 +46,12 @@ pub view Stroke() {
   }
 }
 
-pub view Generator(post: Post) {
+pub view Generator(post: Post, is_waiting: Bool) {
   <At point={post.point()}>
     <g class="generator">
       <title>"Generator"</title>
       <circle class="halo" r="36"/>
+      if is_waiting { <circle class="beacon" r="36"/> }
       <path class="frame" d="M-20-18v-8h22v8M17-18v-10h6"/>
       <rect x="-28" y="-19" width="56" height="38" rx="7"/>
       <path class="frame" d="M8-8h12M8 0h12M8 8h12"/>

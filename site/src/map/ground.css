@@ -10,10 +10,10 @@
 .ripple { fill: none; stroke: #bdeeff88; stroke-width: 2; stroke-dasharray: 14 10 }
 .spout { fill: #e3f8ff }
 
-.tide-edge { stroke: #a8e2f5; stroke-width: 62 }
-.tide { stroke: #2a7fc0; stroke-width: 54 }
-.wave { fill: none; stroke: #dff6ff; stroke-width: 2.5 }
-.audience-edge { stroke: #f0c060; stroke-width: 38 }
-.audience { stroke: #a02c4c; stroke-width: 32 }
+.tide-edge { stroke: #6aa5c9; stroke-width: 46 }
+.tide { stroke: #1f5590; stroke-width: 41 }
+.wave { fill: none; stroke: #a8d8f0; stroke-width: 2.5 }
+.audience-edge { stroke: #a8803c; stroke-width: 37 }
+.audience { stroke: #6b2040; stroke-width: 32 }
 
 .dusk { fill: #0d0c33; transition: opacity 0.5s linear }

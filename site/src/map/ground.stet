@@ -31,8 +31,8 @@ pub view Ground(tonight: Night, tick: Tick) {
         <At point={lawn}><Palm variety={i}/></At>
       }
     }
+    <rect class="dusk" width={width} height={height} style.opacity={min(F64(tick) / 40.0, 0.55)}/>
     if tonight.closure is some(closure) { <Obstruction closure={closure}/> }
-    <rect class="dusk" width={width} height={height} style.opacity={min(F64(tick) / 30.0, 0.6)}/>
     for post in tonight.open_posts() { <circle class="post" cx={post.x} cy={post.y} r="6"/> }
   </g>
 }

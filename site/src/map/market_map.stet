@@ -1,13 +1,11 @@
+// The map as a control, which passes what the pointer and the keys do to the player's hand.
 import ../game
 import ../hand
 import ../rules/gardens { Post }
 import ../rules/geometry { Point }
 import ../rules/gesture { Target, post_toward }
-import ./cables { Cables, Generator, Stroke }
-import ./ground { Ground }
-import ./lamps { Glow, GlowGradient, Lamp }
 import ./layout
-import ./stall_picture { StallPicture }
+import ./scene { Scene }
 
 // The id of the pointer that's drawing. Any other finger is ignored until it's lifted.
 var drawing_pointer: Int? = none
@@ -53,10 +51,6 @@ fn click_cursor() {
 }
 
 pub view MarketMap() {
-  live market = game.tonight.market
-  live wires = hand.preview.wires
-  live readings = @market.readings(@wires, game.tick)
-
   <svg
     id="map"
     viewBox="0 0 {layout.size.x} {layout.size.y}"
@@ -75,16 +69,7 @@ pub view MarketMap() {
     on.pointercancel={lift(event, is_interrupted: true)}
   >
     <g transform={layout.transform}>
-      <Ground tonight={game.tonight} tick={game.tick}/>
-      <GlowGradient/>
-      for now in @readings key now.stall.name { <Glow reading={now}/> }
-      <Stroke/>
-      <Cables wires={@wires} market={@market} tick={game.tick}/>
-      <Generator post={@wires.generator}/>
-      for now in @readings key now.stall.name {
-        <StallPicture stall={now.stall} status={now.status}/>
-        <Lamp reading={now} mark={@market.mark}/>
-      }
+      <Scene/>
       if @cursor is some(post) { <circle class="cursor" cx={post.x} cy={post.y} r="33"/> }
     </g>
   </svg>

@@ -1,0 +1,31 @@
+// Everything on the map, from the ground up.
+import ../game
+import ../hand
+import ./cables { Cables, Distances, Generator, Stroke }
+import ./crowd { Crowd }
+import ./ground { Ground }
+import ./lamps { Glow, GlowGradient, Lamp }
+import ./stall_picture { StallPicture }
+
+pub view Scene() {
+  live market = game.tonight.market
+  live wires = hand.preview.wires
+  live readings = @market.readings(@wires, game.tick)
+
+  <Ground tonight={game.tonight} tick={game.tick}/>
+  <GlowGradient/>
+  for now in @readings key now.stall.name { <Glow reading={now}/> }
+  if game.phase == :planning {
+    <Distances open={game.tonight.open_walkways()} wires={@wires}/>
+  }
+  for now in @readings key now.stall.name { <StallPicture stall={now.stall} status={now.status}/> }
+  <Stroke/>
+  <Cables wires={@wires} market={@market} tick={game.tick}/>
+  for now in @readings key now.stall.name {
+    if game.phase == :playing and now.status == :trading {
+      <Crowd stall={now.stall} open={game.tonight.open_walkways()}/>
+    }
+  }
+  <Generator post={@wires.generator} is_waiting={@wires.cables.is_empty()}/>
+  for now in @readings key now.stall.name { <Lamp reading={now} mark={@market.mark}/> }
+}
