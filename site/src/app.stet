@@ -4,6 +4,7 @@ import ./game
 import ./keys
 import ./map/market_map { MarketMap }
 import ./panels/advice { Advice }
+import ./panels/help { Help }
 import ./panels/ledger { Ledger }
 import ./panels/results { Goals, Results }
 import ./panels/seafront { Seafront }
@@ -37,6 +38,7 @@ view Page() {
         <p id="best">"Your best is {best.meals} meals with {best.meters} m of cable."</p>
       }
       <Ledger/>
+      <Help/>
     </aside>
     if game.phase == :over { <Results/> }
     <Tooltips/>

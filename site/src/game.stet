@@ -16,6 +16,7 @@ pub var day = progress.last_day()
 pub var laid = saved_plan(@day)
 pub var tick: Tick = night_of(@day).market.rush_hour()
 pub var phase = Phase.planning
+pub var shows_hint = false
 
 // Each stall's whole evening is worked out as the market opens, and kept until the plan changes.
 pub var diaries: List<Diary> = []
@@ -55,6 +56,7 @@ fn saved_plan(chosen: Day) -> Plan { night_of(chosen).plan_with(progress.cables(
 fn begin(chosen: Day) {
   @day = chosen
   @laid = saved_plan(chosen)
+  @shows_hint = false
   @history.clear()
   @diaries = []
   return_to_planning()
@@ -87,6 +89,8 @@ fn plan_changed() {
   @diaries = []
   progress.save_cables(@day, @laid.wires.cables)
 }
+
+pub fn toggle_hint() { @shows_hint = not @shows_hint }
 
 pub fn look_at(moment: Tick) {
   if @phase == :planning { @tick = moment }

@@ -2,7 +2,7 @@ import ../hand
 import ../rules/clock { Tick }
 import ../rules/evening { Market }
 import ../rules/gardens { Post, Walkway }
-import ../rules/network { Network }
+import ../rules/network { Cable, Network }
 import ../rules/power
 import ../words
 import ./layout { At, path_along }
@@ -33,6 +33,11 @@ pub view Distances(open: [Walkway], wires: Network) {
       <At point={walkway.middle()}><text class="distance" y="4">"{walkway.meters}m"</text></At>
     }
   }
+}
+
+// The fundi's route, without its gauges.
+pub view Chalk(cables: [Cable]) {
+  <path class="chalk" d={path_along(cables.map(cable => cable.walkway))}/>
 }
 
 // Marks the stroke that's being made, and any loop that it would close.

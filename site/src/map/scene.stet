@@ -1,7 +1,7 @@
 // Everything on the map, from the ground up.
 import ../game
 import ../hand
-import ./cables { Cables, Distances, Generator, Stroke }
+import ./cables { Cables, Chalk, Distances, Generator, Stroke }
 import ./crowd { Crowd }
 import ./ground { Ground }
 import ./lamps { Glow, GlowGradient, Lamp }
@@ -15,6 +15,7 @@ pub view Scene() {
   <Ground tonight={game.tonight} tick={game.tick}/>
   <GlowGradient/>
   for now in @readings key now.stall.name { <Glow reading={now}/> }
+  if game.phase == :planning and game.shows_hint { <Chalk cables={game.tonight.fundi_cables}/> }
   if game.phase == :planning {
     <Distances open={game.tonight.open_walkways()} wires={@wires}/>
   }
