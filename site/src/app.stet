@@ -24,9 +24,11 @@ view Page() {
         <Seafront tick={game.tick}/>
         <Timeline/>
         <MarketMap/>
-        <Advice/>
       </div>
-      <Toolbar/>
+      <div class="dock">
+        <Advice/>
+        <Toolbar/>
+      </div>
     </tabs.Panel>
     <hgroup>
       <h2>{game.tonight.title}</h2>

@@ -1,4 +1,5 @@
 // The map as a control, which passes what the pointer and the keys do to the player's hand.
+import browser
 import ../game
 import ../hand
 import ../rules/gardens { Post }
@@ -26,6 +27,14 @@ fn press(event: PointerEvent) {
   @drawing_pointer = event.id
   @cursor = none
   hand.press(target_of(event))
+}
+
+fn move(event: PointerEvent) {
+  if is_second_finger(event) { return }
+  hand.move(target_of(event))
+
+  // The map can fill a phone's screen, so a finger that isn't drawing has to scroll the page.
+  if event.touch and hand.posts.is_empty() { window.scroll_by(0.0, -event.dy) }
 }
 
 fn is_second_finger(event: PointerEvent) -> Bool { @drawing_pointer is some(id) and id != event.id }
@@ -64,7 +73,7 @@ pub view MarketMap() {
     on.keydown.down.prevent={move_cursor(0.0, 1.0)}
     on.keydown.enter={if not event.repeat { click_cursor() }}
     on.pointerdown={press(event)}
-    on.pointermove={if not is_second_finger(event) { hand.move(target_of(event)) }}
+    on.pointermove={move(event)}
     on.pointerup={lift(event)}
     on.pointercancel={lift(event, is_interrupted: true)}
   >

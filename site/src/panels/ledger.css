@@ -1,4 +1,4 @@
-.ledger { border: 0; border-radius: var(--radius); background: var(--panel); font-size: 0.8rem }
+.ledger { margin: 0; padding: 0; font-size: 0.8rem }
 .ledger :global(:is(td, th)) { height: 1.95rem; padding: 0 0.45rem; font-size: 0.8rem }
 
 .cook { display: flex; align-items: center; gap: 0.35rem }

@@ -6,7 +6,7 @@
 }
 
 .prize { font-size: 3.6rem; line-height: 1; text-align: center }
-h2 { margin: 0.5rem 0 1rem; font-size: 1.7rem; font-weight: 400; text-align: center }
+h2 { margin: 0.5rem 0 1rem; font: 1.8rem/1.2 var(--font-heading); text-align: center }
 
 .takings { display: grid; grid-template-columns: 1fr 1fr; gap: 0.6rem; margin: 0 0 1rem }
 .takings div { padding: 0.7rem 0.3rem; border-radius: var(--radius); background: var(--night); text-align: center }

@@ -1,4 +1,8 @@
-svg { display: block; width: 100%; min-height: 3.5rem }
+svg { display: block; width: 100%; min-height: 3rem }
+
+@media (max-height: 740px) {
+  svg { height: 3rem }
+}
 
 .moving { transition: translate 0.5s linear, opacity 0.5s linear }
 .silhouette { fill: #0d0c22 }

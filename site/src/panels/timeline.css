@@ -4,7 +4,7 @@
   gap: 0.9rem;
   height: 2.25rem;
   padding-inline: 1rem;
-  background: #26244a;
+  background: var(--muted);
   font-size: 0.875rem;
   white-space: nowrap;
 }

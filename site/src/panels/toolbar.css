@@ -1,4 +1,4 @@
-.toolbar { display: flex; flex-wrap: wrap; align-items: center; gap: 0.5rem; padding-top: 0.6rem }
+.toolbar { display: flex; flex-wrap: wrap; align-items: center; gap: 0.5rem; padding-block: 0.5rem }
 
 .tool {
   height: 3.4rem;
@@ -27,3 +27,18 @@
 .open { height: 3.4rem; font-size: 1rem; font-weight: 700 }
 #meals { margin-block: 0; color: var(--haze) }
 #meals b { color: var(--lamp); font: 2.2rem/1 var(--font-heading) }
+
+@container (max-width: 52rem) {
+  .toolbar { gap: 0.35rem }
+  .tool, .open { height: 2.8rem }
+  .reel { width: 9.4rem; gap: 0.35rem; padding-inline: 0.3rem }
+  .reel svg { width: 1.7rem; height: 1.7rem }
+  .reel small { font-size: 0.72rem }
+  .winder { flex-direction: column; gap: 0; padding: 0 0.4rem; font-size: 0.75rem }
+}
+
+@container (max-width: 42rem) {
+  .toolbar { display: grid; grid-template-columns: 1fr 1fr auto }
+  .reel { width: auto; min-width: 0 }
+  .open { grid-column: span 2; margin: 0 }
+}

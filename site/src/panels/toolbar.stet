@@ -11,7 +11,7 @@ pub view Toolbar() {
 
 view PlanningTools() {
   for gauge in Gauge.all { <Reel gauge={gauge}/> }
-  <button class="tool" aria-pressed={hand.tool == :winder} on.click={hand.pick_up(:winder)}>
+  <button class="tool winder" aria-pressed={hand.tool == :winder} on.click={hand.pick_up(:winder)}>
     <Icon name={icons.eraser}/>"Wind in"
   </button>
   <div class="edits">

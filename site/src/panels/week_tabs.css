@@ -10,8 +10,12 @@
   font-size: 0.8rem;
 }
 
-.week :global([aria-selected="true"]) { background: var(--line); box-shadow: none }
+.week :global([aria-selected="true"]) { background: var(--panel); box-shadow: inset 0 0 0 1px var(--lamp) }
 
 @media (max-width: 1200px) {
   .week :global([role="tab"]) { flex-direction: column; gap: 0; height: auto; padding: 0.2rem 0.4rem }
+}
+
+@media (max-width: 640px) {
+  .week { width: 100% }
 }
