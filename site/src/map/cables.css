@@ -20,6 +20,6 @@
 .beacon { fill: none; stroke: var(--lamp); stroke-width: 3; animation: beckon 1.6s ease-out infinite }
 
 .chalk { stroke: #ffffff55; stroke-width: 24; stroke-dasharray: 4 5; stroke-linecap: butt }
-.distance { fill: #fff3dc99; font-size: 11.5px }
+.distance { fill: #fff3dcc0; font-size: 12px }
 
 @keyframes beckon { to { scale: 1.7; opacity: 0 } }

@@ -1,28 +1,35 @@
 import ../hand
 import ../rules/clock { Tick }
-import ../rules/evening { Market }
 import ../rules/gardens { Post, Walkway }
 import ../rules/network { Cable, Network }
 import ../rules/power
+import ../rules/stalls { Stall }
 import ../words
 import ./layout { At, path_along }
 
-pub view Cables(wires: Network, market: Market, tick: Tick) {
+pub view Cables(wires: Network) {
   for i, cable in wires.cables key i {
-    watts = power.load(wires, market.stalls, tick, i)
     <g class="cable {cable.gauge.name}" class.dead={not wires.is_powered(cable.walkway.from)}>
       <path class="casing" d={path_along([cable.walkway])}/>
       <path class="core" d={path_along([cable.walkway])}/>
-      if watts > 0 {
-        lost = F64(power.loss(wires, market.stalls, tick, i)) / F64(power.one_percent)
-        <At point={cable.walkway.middle()}>
-          <g data-tip="These {cable.walkway.meters} m take {lost.to_fixed(1)}% from each lamp beyond them.">
-            <rect class="tag" x="-26" y="-10" width="52" height="20" rx="10"/>
-            <text class="load" y="4.5">{words.kilowatts(watts)}</text>
-          </g>
-        </At>
-      }
     </g>
+  }
+}
+
+pub view Loads(wires: Network, stalls: [Stall], tick: Tick) {
+  for i, cable in wires.cables key i {
+    watts = power.load(wires, stalls, tick, i)
+    if watts == 0 { continue }
+    lost = F64(power.loss(wires, stalls, tick, i)) / F64(power.one_percent)
+    <At point={cable.walkway.middle()}>
+      <g
+        class={cable.gauge.name}
+        data-tip="These {cable.walkway.meters} m take {lost.to_fixed(1)}% from each lamp beyond them."
+      >
+        <rect class="tag" x="-26" y="-10" width="52" height="20" rx="10"/>
+        <text class="load" y="4.5">{words.kilowatts(watts)}</text>
+      </g>
+    </At>
   }
 }
 

@@ -1,10 +1,10 @@
 .glow { transition: r 0.35s, opacity 0.35s }
-.string { stroke: #d9d0c4; stroke-width: 1.5 }
-.bulbs { stroke: #b4b0d4; stroke-width: 6; stroke-dasharray: 0 11 }
+.string { stroke-width: 9 }
+.bulbs { stroke: var(--night); stroke-width: 5; stroke-dasharray: 0 11 }
 .bulbs.trading { stroke: #fff6d0 }
 
 .lamp { color: var(--cream) }
-.housing { fill: var(--night) }
+.housing { fill: var(--night); stroke-width: 3 }
 .glass { fill: #45406a; transition: fill 0.3s }
 .level { fill: none; stroke-width: 4; stroke-linecap: butt; transition: stroke-dasharray 0.35s }
 .mark { stroke: #fff; stroke-width: 2.5 }
@@ -15,7 +15,6 @@ text { font-size: 15px; font-weight: 700; letter-spacing: -0.04em; fill: current
 .closed .mark { display: none }
 
 .lamp.unwired { color: var(--cream) }
-.unwired .housing { stroke: var(--cream); stroke-width: 1.5 }
 
 .lamp.trading { color: #3d2200 }
 .trading .glass { fill: #fff0b8 }

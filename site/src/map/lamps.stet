@@ -1,6 +1,7 @@
 import icons { Icon }
 import ../rules/evening { Reading }
 import ./layout { At }
+import ./stall_picture { color_of }
 
 pub view GlowGradient() {
   <radialGradient id="glow">
@@ -28,7 +29,14 @@ pub view Glow(reading: Reading) {
     fill="url(#glow)"
     style.opacity={min(strength * 1.3, 1.0)}
   />
-  <line class="string" x1={post.x} y1={post.y} x2={hook.x} y2={hook.y}/>
+  <line
+    class="string"
+    stroke={color_of(stall.dish)}
+    x1={post.x}
+    y1={post.y}
+    x2={hook.x}
+    y2={hook.y}
+  />
   <line class="bulbs {status.name}" x1={post.x} y1={post.y} x2={hook.x} y2={hook.y}/>
 }
 
@@ -38,7 +46,7 @@ pub view Lamp(reading: Reading, mark: Int) {
 
   <At point={stall.post.point()}>
     <g class="lamp {status.name}" class.unwired={not is_wired} data-stall={stall.name}>
-      <circle class="housing" r="27"/>
+      <circle class="housing" r="28.5" stroke={color_of(stall.dish)}/>
       <circle class="glass" r="19.5"/>
       if status is :trading | :too_dim {
         <circle
@@ -54,7 +62,7 @@ pub view Lamp(reading: Reading, mark: Int) {
           <Icon name={if is_wired { icons.moon } else { icons.lightbulb }}/>
         </g>
       }
-      <path class="mark" d="M0-21V-31" transform="rotate({mark * 360 / 100})"/>
+      <path class="mark" d="M0-20V-28" transform="rotate({mark * 360 / 100})"/>
     </g>
   </At>
 }

@@ -1,7 +1,7 @@
 // Everything on the map, from the ground up.
 import ../game
 import ../hand
-import ./cables { Cables, Chalk, Distances, Generator, Stroke }
+import ./cables { Cables, Chalk, Distances, Generator, Loads, Stroke }
 import ./crowd { Crowd }
 import ./ground { Ground }
 import ./lamps { Glow, GlowGradient, Lamp }
@@ -21,12 +21,13 @@ pub view Scene() {
   }
   for now in @readings key now.stall.name { <StallPicture stall={now.stall} status={now.status}/> }
   <Stroke/>
-  <Cables wires={@wires} market={@market} tick={game.tick}/>
+  <Cables wires={@wires}/>
   for now in @readings key now.stall.name {
     if game.phase == :playing and now.status == :trading {
       <Crowd stall={now.stall} open={game.tonight.open_walkways()}/>
     }
   }
+  <Loads wires={@wires} stalls={@market.stalls} tick={game.tick}/>
   <Generator post={@wires.generator} is_waiting={@wires.cables.is_empty()}/>
   for now in @readings key now.stall.name { <Lamp reading={now} mark={@market.mark}/> }
 }

@@ -12,12 +12,13 @@ pub view Help() {
       <Icon name={icons.book_open}/>"How to play"
     </button>
     <button class="small" aria-pressed={game.shows_hint} on.click={game.toggle_hint()}>
-      <Icon name={icons.route}/>"Ask the fundi"
+      <Icon name={icons.route}/>"Ask for a hint"
     </button>
   </div>
   if game.shows_hint {
     <p class="hint">
-      "The market's old electrician has chalked a winning route. Where the thick cable goes is up to you."
+      "The fundi, the market's old electrician, has chalked a winning route. "
+      "Where the thick cable goes is up to you."
     </p>
   }
   if @is_reading { <Instructions on.close={@is_reading = false}/> }

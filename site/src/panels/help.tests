@@ -12,7 +12,7 @@ test "the instructions open and close" {
 
 test "the fundi chalks a route only for the night that's asked about" {
   tab = open_tab("/")
-  tab.click("Ask the fundi")
+  tab.click("Ask for a hint")
   chalk = tab.attribute(css(".chalk"), "d") else ""
   expect chalk.split('M').list().size == 7 and chalk.contains("M496 206L624 206")
   tab.click(css(".day", text: "Tue"))

@@ -10,8 +10,8 @@ table verdict(lanterns: Int, is_new_record: Bool) -> Str {
   0 | _     => "A dark night"
   1 | _     => "Some went home hungry"
   2 | _     => "Everybody ate"
-  _ | false => "Hongera! A fundi's work"
-  _ | true  => "Hongera! You beat the fundi"
+  _ | false => "Hongera! Masterly work"
+  _ | true  => "Hongera! A new record"
 }
 
 fn describe(goal: Goal, tonight: Night) -> Text {

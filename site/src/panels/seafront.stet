@@ -21,7 +21,7 @@ pub view Seafront(tick: Tick) {
     <Stars/>
     <path
       class="moving"
-      d="M700 96a11 11 0 1 0 18 8a9.5 9.5 0 0 1-18-8"
+      d="M610 90a11 11 0 1 0 18 8a9.5 9.5 0 0 1-18-8"
       fill="#fff3dc"
       style.translate="{tick * -2}px {F64(tick) * -2.3}px"
     />

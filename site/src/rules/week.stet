@@ -163,7 +163,7 @@ const friday = Night {
 
 const saturday = Night {
   title: "Taarab by the fountain",
-  story: "An orchestra's audience fills the ring. "
+  story: "No cable can pass the orchestra's audience. "
     + "They like to see their supper, so tonight the mark is higher.",
   generator: :a4,
   reels: Reels { thick: 110, thin: 175 },
