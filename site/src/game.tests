@@ -67,3 +67,43 @@ test "an evening that's stopped never reaches midnight" {
   wait(30s)
   expect tab.count(css("dialog")) == 0 and tab.texts(css("#clock")) == ["20:00"]
 }
+
+test "each night is won by drawing the fundi's plan" {
+  set_time_limit(120s)
+  chosen = each(Day.all)
+  tab = open_tab("/")
+  tab.click(css(".day", text: chosen.label))
+  for cable in night_of(chosen).fundi_cables {
+    tab.press(if cable.gauge == :thick { "1" } else { "2" })
+    draw(tab, [cable.walkway.from, cable.walkway.to])
+  }
+
+  skip_evening(tab)
+  expect tab.count(css(".prize .lit")) == 3
+  expect tab.is_visible("Next night") == (chosen != :sunday)
+}
+
+test "a grill that opens later puts out a lamp that was trading" {
+  tab = open_tab("/")
+
+  // Asha and Juma share 28 thin meters to the fountain, and Asha is another 29 beyond that.
+  draw(tab, [:c2, :c3, :west, :b3, :b2])
+  tab.click("Thick cable")
+  draw(tab, [:west, :b4, :b5])
+  tab.click("Open the market")
+  wait(5700ms)
+  expect tab.texts(css("#clock, .lamp.trading")) == ["19:50", "78%"]
+  wait(500ms)
+  expect tab.texts(css("#clock, .lamp.too_dim")) == ["20:00", "58%", "65%"]
+  expect advice(tab) == "It's too dim for Asha and Juma to trade."
+
+  // Asha has sold 48 meals. Juma's lamp recovers when she closes, and he sells 36 in the last hour.
+  tab.click("Skip to midnight")
+  expect tab.texts(css(".takings .figure")) == ["84", "82 m"]
+  expect tab.texts(css(".complaints li"))[0] == "Asha went dim at 20:00, and lost 72 meals."
+}
+
+test "clicking about at random breaks nothing" {
+  set_time_limit(120s)
+  open_tab("/").run_random_steps(60)
+}

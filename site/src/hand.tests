@@ -78,3 +78,26 @@ test "a second finger doesn't disturb a stroke" {
   tab.finger_up()
   expect reels(tab) == [30, 62] and tab.count(css(".stroke")) == 0
 }
+
+test "tapping a walkway lays it, and tapping it with the other reel swaps it" {
+  tab = open_tab("/")
+  for (reel, left) in [
+    ("Thin cable", [30, 66]),
+    ("Thick cable", [16, 80]),
+    ("Thin cable", [30, 66]),
+  ] {
+    tab.click(reel)
+    tab.finger_down(css("#map"), 265.0, 398.0)
+    tab.finger_up()
+    expect reels(tab) == left and tab.count(css(".stroke")) == 0
+  }
+}
+
+test "a right click starts no stroke" {
+  tab = open_tab("/")
+  point_at(tab, :c2)
+  tab.right_click(css("#map"))
+  expect tab.count(css(".stroke")) == 0
+  draw(tab, [:c2])
+  expect tab.count(css(".stroke")) == 1
+}
