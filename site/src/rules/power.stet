@@ -26,6 +26,8 @@ pub fn load(wires: Network, stalls: [Stall], tick: Int, index: Int) -> Int {
 // The brightness that the cable at `index` takes from every lamp beyond it.
 pub fn loss(wires: Network, stalls: [Stall], tick: Int, index: Int) -> Int {
   require 0 <= index < wires.cables.size
+  spec per_meter = if wires.cables[index].gauge == :thin { 4 } else { 1 }
+  claim result == load(wires, stalls, tick, index) * wires.cables[index].walkway.meters * per_meter
   claim result >= 0
 
   cable = wires.cables[index]
@@ -33,8 +35,12 @@ pub fn loss(wires: Network, stalls: [Stall], tick: Int, index: Int) -> Int {
 }
 
 pub fn brightness(wires: Network, stalls: [Stall], tick: Int, post: Post) -> Int {
+  spec lost = range_list(0, wires.cables.size).sum(index => {
+    if wires.feeds(index, post) { loss(wires, stalls, tick, index) } else { 0 }
+  })
+
+  claim result == (if wires.is_powered(post) { max(full - lost, 0) } else { 0 })
   claim 0 <= result <= full
-  claim if not wires.is_powered(post) { result == 0 }
   claim if post == wires.generator { result == full }
 
   if not wires.is_powered(post) { return 0 }
