@@ -16,8 +16,10 @@
   --alarm: #ff6f7d;
   --thick: #ff9352;
   --thin: #6fe3e0;
+}
 
-  /* Stet's own parts take the same night colors. */
+/* The page is always dark, and Stet's own parts take the same night colors. */
+:root.dark {
   --background: #100f24;
   --foreground: #fff3dc;
   --card: #1b1a36;
