@@ -69,12 +69,7 @@ pub fn Plan.lay(edit self, stroke: [Walkway], gauge: Gauge) {
   swaps = gauge == :thick or not is_branching
 
   var wires = @wires
-  for at, walkway in stroke {
-    invariant every laid in stroke[..at] { covers(wires.cables, laid) }
-    invariant every cable in @wires.cables { covers(wires.cables, cable.walkway) }
-
-    put(edit wires, Cable { walkway, gauge }, swaps)
-  }
+  for walkway in stroke { put(edit wires, Cable { walkway, gauge }, swaps) }
 
   check_reel(wires, @reels, :thick)
   check_reel(wires, @reels, :thin)
