@@ -63,3 +63,20 @@ test "diners come only to stalls that are trading" {
   tab.click("Open the market")
   expect tab.count(css(".diner")) == 2
 }
+
+test "each night shows its own mark" {
+  tab = open_tab("/")
+  tab.click(css(".day", text: "Sat"))
+  expect tab.texts(css("#mark")) == ["Lamps must stay above 75%"]
+  expect tab.attribute(css(".lamp[data-stall=Ali] .mark"), "transform") == "rotate(270)"
+}
+
+test "a lamp's pool of light grows as it brightens" {
+  tab = open_tab("/")
+  glow = css(".glow[cx='624']")
+  draw(tab, [:c2, :c3, :west, :b4, :b5])
+  expect tab.attribute(glow, "r")?.to_float()?.round() == 120.0
+  tab.click("Thick cable")
+  draw(tab, [:c2, :c3, :west])
+  expect tab.attribute(glow, "r")?.to_float()?.round() == 147.0
+}

@@ -21,6 +21,7 @@ test "the last evening stays in the ledger until the plan changes" {
   skip_evening(tab)
   tab.click("Back to the cables")
   expect tab.texts(css("tbody tr"))[0] == "Asha 1.0 kW 120/120"
+  expect tab.attribute(css("tbody tr:nth-child(1) .now"), "d") == "M12 -2v4"
   tab.click("Undo")
   expect tab.texts(css("tbody tr"))[0] == "Asha 1.0 kW 0/120"
 }

@@ -6,12 +6,17 @@ import ../rules/evening { Diary }
 import ../rules/night { Goal, Night, Score }
 import ./lanterns { Lantern, Lanterns }
 
-table verdict(lanterns: Int, is_new_record: Bool) -> Str {
-  0 | _     => "A dark night"
-  1 | _     => "Some went home hungry"
-  2 | _     => "Everybody ate"
-  _ | false => "Hongera! Masterly work"
-  _ | true  => "Hongera! A new record"
+fn verdict(tonight: Night, score: Score) -> Text {
+  match tonight.lanterns(score) {
+    0 => "A dark night"
+    1 => "Some went home hungry"
+    2 => "Everybody ate"
+    else => if score.meters < tonight.record_meters() {
+      "Hongera! A new record"
+    } else {
+      "Hongera! Masterly work"
+    }
+  }
 }
 
 fn describe(goal: Goal, tonight: Night) -> Text {
@@ -51,7 +56,7 @@ pub view Results() {
     on.close={game.return_to_planning()}
   >
     <div class="prize"><Lanterns lit={@lit}/></div>
-    <h2>{verdict(@lit, game.score.meters < game.tonight.record_meters())}</h2>
+    <h2>{verdict(game.tonight, game.score)}</h2>
     <dl class="takings">
       <div>
         <dt>"Meals sold"</dt>
