@@ -45,6 +45,7 @@ pub type Network {
     if is_sealed(side, @cables) { has_whole_islands(side, @islands) }
   }
 
+// No cable leads into or out of `side`.
 pub spec fn is_sealed(side: [Post], cables: [Cable]) -> Bool {
   every cable in cables { not crosses(cable.walkway, side) }
 }
@@ -125,6 +126,8 @@ pub fn Network.remove(edit self, index: Int) {
   @islands = Post.all.map(post => if branch.has(post) { @next_island } else { @islands[Int(post)] })
   @next_island += 1
 
+  // If a side could divide one of the two new islands without dividing a cable, then moving the
+  // branch to clear the cut would give a side that divided the old island in the same way.
   prove is_split_by(branch, old @islands, @islands)
   prove every side: List<Post> {
     if is_sealed(side, @cables) { has_whole_islands(side, @islands) }
