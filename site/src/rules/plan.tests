@@ -47,6 +47,22 @@ test "a thin branch leaves alone the thick trunk that it starts along" {
   expect (plan.used(:thick), plan.used(:thin)) == (14, 16)
 }
 
+test "a thick stroke thickens the thin cable that it follows, even if it goes on to new ground" {
+  var plan = new_plan()
+  plan.lay(walkways_along([:a1, :a2, :a3]), :thin)
+  plan.lay(walkways_along([:a1, :a2, :b2]), :thick)
+  expect plan.wires.cables.map(cable => (cable.walkway.to, cable.gauge))
+    == [(:a2, :thick), (:a3, :thin), (:b2, :thick)]
+}
+
+test "a swap is refused if the other reel is too short for it" {
+  var plan = new_plan()
+  plan.lay(walkways_along([:a1, :a2, :a3]), :thin)
+  before = plan
+  expect plan.lay(walkways_along([:a1, :a2, :a3, :b3]), :thick) fails Refusal.runs_out(:thick, 14)
+  expect plan == before
+}
+
 test "winding in takes up only the cable that's followed" {
   var plan = new_plan()
   plan.lay(walkways_along([:b1, :a1, :a2, :a3]), :thin)
