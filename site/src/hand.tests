@@ -1,5 +1,6 @@
 import test_tabs { css, open_tab }
 import ./helpers { advice, click_at, draw, hold, point_at, reels }
+import ./rules/gardens { walkways_along }
 
 with test_tabs
 
@@ -100,4 +101,18 @@ test "a right click starts no stroke" {
   expect tab.count(css(".stroke")) == 0
   draw(tab, [:c2])
   expect tab.count(css(".stroke")) == 1
+}
+
+test "a click on the audience lays nothing, and a drag across it goes round" {
+  tab = open_tab("/")
+  tab.click(css(".day", text: "Sat"))
+  for side in walkways_along([:b4, :b5, :east, :c5, :c4, :west, :b4]) {
+    click_at(tab, side.middle().x, side.middle().y)
+  }
+
+  expect reels(tab) == [110, 175]
+
+  // The 13 m between these two are closed, and the way by d4 is twice 18 m.
+  draw(tab, [:c4, :c5])
+  expect reels(tab) == [110, 139]
 }

@@ -34,6 +34,24 @@ test "no cable is laid in the tide" {
   expect Post.all.filter(post => not friday.open_posts().has(post)) == [:a4, :a5]
 }
 
+fn closed_on(day: Day) -> List<(Post, Post)> {
+  open = night_of(day).open_walkways()
+  walkways.filter(walkway => not open.has(walkway)).map(walkway => (walkway.from, walkway.to))
+}
+
+test "the tide closes the middle of the sea wall, and the audience all six sides of the fountain" {
+  expect closed_on(:friday)
+    == [(:a3, :a4), (:a4, :a5), (:a5, :a6), (:b4, :b5), (:a4, :b4), (:a5, :b5)]
+  expect closed_on(:saturday)
+    == [(:b4, :b5), (:b5, :east), (:east, :c5), (:c5, :c4), (:c4, :west), (:west, :b4)]
+  expect closed_on(each(Day.monday, :tuesday, :wednesday, :thursday, :sunday)).is_empty()
+}
+
+test "no cable is laid through the audience" {
+  fountain = cables(:thin, [[:a4, :b4, :b5, :east, :c5, :c4, :west, :b4]])
+  expect saturday.plan_with(fountain).wires.cables == cables(:thin, [[:a4, :b4]])
+}
+
 test "lanterns are for two thirds of the meals, for all of them, and for matching the record" {
   expect monday.market.most_meals() == 300 and monday.record_meters() == 88
   expect monday.lanterns(Score { meals: 199, meters: 10 }) == 0
