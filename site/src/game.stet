@@ -2,7 +2,7 @@
 import extra/undo
 import ./progress
 import ./rules/clock { Tick, midnight }
-import ./rules/evening { Diary }
+import ./rules/evening { Diary, earliest_trouble }
 import ./rules/night { Day, Score }
 import ./rules/plan { Plan }
 import ./rules/stalls { Stall }
@@ -114,6 +114,6 @@ pub fn close_market() {
 // After a whole evening, the clock goes back to the first moment that something went wrong.
 pub fn return_to_planning() {
   if @phase == :playing { @diaries = [] }
-  @tick = @diaries.filter_map(diary => diary.first_trouble()).min() else @tonight.market.rush_hour()
+  @tick = earliest_trouble(@diaries) else @tonight.market.rush_hour()
   @phase = :planning
 }

@@ -17,6 +17,10 @@ test "the evening plays out, and ends with the meals sold and the cable used" {
   expect tab.texts(css(".takings dd")) == ["300", "of 300", "88 m", "28 m thick, 60 m thin"]
   expect tab.texts(css("dialog h2")) == ["Hongera! Masterly work"]
   expect tab.count(css(".prize .lit")) == 3 and tab.count(css(".complaints li")) == 0
+
+  // With no trouble to go back to, the clock goes to the rush.
+  tab.click("Back to the cables")
+  expect tab.texts(css("#clock")) == ["20:00"]
 }
 
 test "a dim stall sells nothing, and the clock goes back to when it went dim" {
@@ -28,6 +32,18 @@ test "a dim stall sells nothing, and the clock goes back to when it went dim" {
   expect tab.texts(css(".complaints li")) == ["Juma went dim at 20:00, and lost 144 meals."]
   tab.click("Back to the cables")
   expect tab.texts(css("#clock")) == ["20:00"] and reels(tab) == [12, 10]
+}
+
+test "the clock goes back to the earliest trouble, whichever stall had it" {
+  tab = open_tab("/")
+
+  // Asha is listed first and Juma last, and both go dim at 20:00. Babu has no power from 18:00.
+  draw(tab, [:c2, :c3, :west, :b3, :b2])
+  tab.click("Thick cable")
+  draw(tab, [:west, :b4, :b5])
+  skip_evening(tab)
+  tab.click("Back to the cables")
+  expect tab.texts(css("#clock")) == ["18:00"]
 }
 
 test "wasted cable costs the third lantern" {

@@ -52,14 +52,39 @@ pub fn Diary.meals_before(self, end: Tick) -> Int {
 
 pub fn Diary.meals_lost(self) -> Int { @stall.most_meals() - @meals_before(midnight) }
 
+// The stall was open at this tick, and couldn't trade.
+spec fn has_trouble(diary: Diary, tick: Int) -> Bool {
+  0 <= tick < midnight and diary.statuses[tick] is :unpowered | :too_dim
+}
+
 pub fn Diary.first_trouble(self) -> Tick? {
+  claim if result is some(tick) { has_trouble(self, tick) }
+  claim every tick in 0..(result else midnight) { not has_trouble(self, tick) }
+
   Tick.of(try @statuses.find_where(status => status.is_losing_trade()))
+}
+
+// The first tick at which any stall lost trade.
+pub fn earliest_trouble(diaries: [Diary]) -> Tick? {
+  claim if result is some(tick) {
+    any diary in diaries { has_trouble(diary, tick) }
+  }
+
+  claim every diary in diaries {
+    every tick in 0..(result else midnight) { not has_trouble(diary, tick) }
+  }
+
+  diaries.filter_map(diary => diary.first_trouble()).min()
 }
 
 pub fn Market.most_meals(self) -> Int { @stalls.sum(stall => stall.most_meals()) }
 
 // The first tick at which the open stalls draw the most power.
 pub fn Market.rush_hour(self) -> Tick {
+  claim result < midnight
+  claim every tick in 0..midnight { @demand(tick) <= @demand(result) }
+  claim every tick in 0..result { @demand(tick) < @demand(result) }
+
   var busiest: Tick = 0
   for tick in 0..midnight {
     if @demand(tick) > @demand(busiest) { busiest = tick }
@@ -69,6 +94,9 @@ pub fn Market.rush_hour(self) -> Tick {
 }
 
 pub fn Market.demand(self, tick: Int) -> Int {
+  spec open = @stalls.filter(stall => stall.opens <= tick < stall.closes)
+  claim result == open.sum(stall => Int(stall.dish.watts))
+
   @stalls.sum(stall => if stall.is_open(tick) { Int(stall.dish.watts) } else { 0 })
 }
 

@@ -32,6 +32,13 @@ test "a stall with no cable has no power" {
   expect Market { stalls: fork_stalls, mark: 0 }.status(fork(), fork_stalls[2], 0) == :unpowered
 }
 
+test "the earliest trouble needn't be the first stall's" {
+  (never_dim, dim_later, always_dim) = (early_diary(90), early_diary(91), early_diary(93))
+  expect earliest_trouble([dim_later, always_dim, dim_later]) == 0
+  expect earliest_trouble([never_dim, dim_later]) == 6
+  expect earliest_trouble([never_dim]) is none and earliest_trouble([]) is none
+}
+
 test "the rush begins when the most power is first drawn" {
   market = Market { stalls: fork_stalls, mark: 70 }
   expect market.rush_hour() == 6 and market.demand(6) == 3400
