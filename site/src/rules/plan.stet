@@ -6,6 +6,8 @@ import ./network { Cable, Gauge, Network }
 pub data Reels { thick: u16, thin: u16 }
 
 pub fn Reels.length(self, gauge: Gauge) -> Int {
+  claim result == (if gauge == :thick { @thick } else { @thin })
+
   match gauge {
     :thick => @thick
     :thin => @thin
@@ -17,19 +19,45 @@ pub type Refusal = closes_loop(ring: List<Walkway>) | runs_out(gauge: Gauge, mis
 pub type Tool = reel(Gauge) | winder
 
 pub type Plan { pub readonly wires: Network, pub readonly reels: Reels }
-  claim every gauge: Gauge { meters_of(@wires.cables, gauge) <= @reels.length(gauge) }
+  claim fits(@wires.cables, @reels)
 
-pub fn Plan.new(generator: Post, reels: Reels) -> Plan { Plan { wires: Network(generator), reels } }
+// The claims measure cable with this, and the code with `meters_of`. Don't merge the two, or one
+// slip would change both.
+pub spec fn length_laid(cables: [Cable], gauge: Gauge) -> Int {
+  cables.filter(cable => cable.gauge == gauge).sum(cable => Int(cable.walkway.meters))
+}
+
+pub spec fn fits(cables: [Cable], reels: Reels) -> Bool {
+  length_laid(cables, :thick) <= reels.thick and length_laid(cables, :thin) <= reels.thin
+}
+
+pub fn Plan.new(generator: Post, reels: Reels) -> Plan {
+  claim result.wires.cables.is_empty()
+  claim result.wires.generator == generator and result.reels == reels
+
+  Plan { wires: Network(generator), reels }
+}
 
 fn meters_of(cables: [Cable], gauge: Gauge) -> Int {
+  claim result == length_laid(cables, gauge)
+
   cables.sum(cable => if cable.gauge == gauge { Int(cable.walkway.meters) } else { 0 })
 }
 
-pub fn Plan.used(self, gauge: Gauge) -> Int { meters_of(@wires.cables, gauge) }
+pub fn Plan.used(self, gauge: Gauge) -> Int {
+  claim result == length_laid(@wires.cables, gauge)
 
-pub fn Plan.total_used(self) -> Int { @used(:thick) + @used(:thin) }
+  meters_of(@wires.cables, gauge)
+}
+
+pub fn Plan.total_used(self) -> Int {
+  claim result == @wires.cables.sum(cable => Int(cable.walkway.meters))
+
+  @used(:thick) + @used(:thin)
+}
 
 pub fn Plan.left(self, gauge: Gauge) -> Int {
+  claim result + length_laid(@wires.cables, gauge) == @reels.length(gauge)
   claim 0 <= result <= @reels.length(gauge)
 
   @reels.length(gauge) - @used(gauge)
@@ -94,7 +122,7 @@ fn put(edit wires: Network, cable: Cable, swaps: Bool) {
 }
 
 fn check_reel(wires: Network, reels: Reels, gauge: Gauge) {
-  claim fails == (meters_of(wires.cables, gauge) > reels.length(gauge))
+  claim fails == (length_laid(wires.cables, gauge) > reels.length(gauge))
 
   missing_meters = meters_of(wires.cables, gauge) - reels.length(gauge)
   if missing_meters > 0 { fail Refusal.runs_out(gauge, missing_meters) }
