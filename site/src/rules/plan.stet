@@ -80,10 +80,43 @@ spec fn covers(cables: [Cable], walkway: Walkway) -> Bool {
   any cable in cables { cable.walkway == walkway }
 }
 
-// Lays the whole stroke, or fails with a Refusal and lays none of it. Cable that it retraces is
-// swapped for `gauge`, and goes back on its own reel.
+// The stroke's walkways that have no cable yet, once each, in the order that it gets to them.
+spec fn new_ground(cables: [Cable], stroke: [Walkway]) -> [Walkway] {
+  claim every walkway: Walkway {
+    result.has(walkway) == (stroke.has(walkway) and not covers(cables, walkway))
+  }
+
+  last = stroke.last() else return []
+  earlier = new_ground(cables, stroke[..stroke.size - 1])
+  if covers(cables, last) or earlier.has(last) { earlier } else { earlier + [last] }
+}
+
+spec fn laid_over(cables: [Cable], stroke: [Walkway], gauge: Gauge, swaps: Bool) -> [Cable] {
+  cables.map(cable => if swaps and stroke.has(cable.walkway) {
+    Cable { ..cable, gauge }
+  } else {
+    cable
+  }) + new_ground(cables, stroke).map(walkway => Cable { walkway, gauge })
+}
+
+// The cables that a stroke asks for. It swaps those that it follows, unless it's a thin stroke that
+// goes on to new ground.
+pub spec fn with_stroke(cables: [Cable], stroke: [Walkway], gauge: Gauge) -> [Cable] {
+  is_thin_branch = gauge == :thin and any walkway in stroke { not covers(cables, walkway) }
+  laid_over(cables, stroke, gauge, not is_thin_branch)
+}
+
+// Lays the whole stroke, or fails with a Refusal and lays none of it. Cable that it swaps for
+// `gauge` goes back on its own reel.
 pub fn Plan.lay(edit self, stroke: [Walkway], gauge: Gauge) {
-  claim if fails { identical(self, old self) }
+  spec wanted = with_stroke(old @wires.cables, stroke, gauge)
+  claim if fails { identical(self, old self) } else { @wires.cables == wanted }
+  claim @reels == old @reels and @wires.generator == old @wires.generator
+
+  // Nothing is laid, swapped or lost where the stroke didn't go.
+  claim every cable: Cable {
+    stroke.has(cable.walkway) or @wires.cables.has(cable) == (old @wires.cables).has(cable)
+  }
 
   // A Network has no loops, so these two mean that a stroke that would close one is refused.
   claim if succeeds {
@@ -97,14 +130,42 @@ pub fn Plan.lay(edit self, stroke: [Walkway], gauge: Gauge) {
   swaps = gauge == :thick or not is_branching
 
   var wires = @wires
-  for walkway in stroke { put(edit wires, Cable { walkway, gauge }, swaps) }
+  for at, walkway in stroke {
+    invariant wires.cables == laid_over(@wires.cables, stroke[..at], gauge, swaps)
+    invariant wires.generator == @wires.generator
+
+    put(edit wires, Cable { walkway, gauge }, swaps)
+    proof lays_one_more(@wires.cables, stroke[..at], walkway, gauge, swaps)
+    prove stroke[..at + 1] == stroke[..at] + [walkway]
+  }
 
   check_reel(wires, @reels, :thick)
   check_reel(wires, @reels, :thin)
   @wires = wires
 }
 
+spec fn with_cable(cables: [Cable], cable: Cable, swaps: Bool) -> [Cable] {
+  if not covers(cables, cable.walkway) { return cables + [cable] }
+  cables.map(other => if swaps and other.walkway == cable.walkway { cable } else { other })
+}
+
+proof fn lays_one_more(
+  cables: [Cable],
+  stroke: [Walkway],
+  walkway: Walkway,
+  gauge: Gauge,
+  swaps: Bool,
+) {
+  spec before = laid_over(cables, stroke, gauge, swaps)
+  claim laid_over(cables, stroke + [walkway], gauge, swaps)
+    == with_cable(before, Cable { walkway, gauge }, swaps)
+
+  prove covers(before, walkway) == (covers(cables, walkway) or stroke.has(walkway))
+}
+
 fn put(edit wires: Network, cable: Cable, swaps: Bool) {
+  claim if succeeds { wires.cables == with_cable(old wires.cables, cable, swaps) }
+  claim wires.generator == old wires.generator
   spec were_joined = old wires.are_joined(cable.walkway.from, cable.walkway.to)
   claim fails == (were_joined and not covers(old wires.cables, cable.walkway))
   claim if succeeds { covers(wires.cables, cable.walkway) }
