@@ -1,6 +1,8 @@
 // The player's plan: a network, and the two reels that it's paid out from, a stroke at a time.
 import ./gardens { Post, Walkway }
-import ./network { Cable, Gauge, Network }
+import ./network { Cable, Gauge, Network, crosses }
+
+part proofs/plan
 
 // How many meters each reel holds when it's full.
 pub data Reels { thick: u16, thin: u16 }
@@ -106,12 +108,36 @@ pub spec fn with_stroke(cables: [Cable], stroke: [Walkway], gauge: Gauge) -> [Ca
   laid_over(cables, stroke, gauge, not is_thin_branch)
 }
 
+// A walkway is in a loop if there's another way between its ends, so that no line can be drawn
+// between them without crossing some other cable or some other part of the stroke.
+spec fn is_in_loop(walkway: Walkway, cables: [Cable], stroke: [Walkway]) -> Bool {
+  every side: List<Post> {
+    if crosses(walkway, side) {
+      any other: Walkway {
+        other != walkway and crosses(other, side) and (covers(cables, other) or stroke.has(other))
+      }
+    }
+  }
+}
+
+spec fn closes_a_loop(cables: [Cable], stroke: [Walkway]) -> Bool {
+  any walkway in stroke { is_in_loop(walkway, cables, stroke) }
+}
+
 // Lays the whole stroke, or fails with a Refusal and lays none of it. Cable that it swaps for
 // `gauge` goes back on its own reel.
 pub fn Plan.lay(edit self, stroke: [Walkway], gauge: Gauge) {
   spec wanted = with_stroke(old @wires.cables, stroke, gauge)
+  spec loops = closes_a_loop(old @wires.cables, stroke)
+  claim succeeds == (not loops and fits(wanted, @reels))
   claim if fails { identical(self, old self) } else { @wires.cables == wanted }
   claim @reels == old @reels and @wires.generator == old @wires.generator
+
+  // A refusal gives the true reason.
+  claim (fails Refusal.closes_loop(_)) == loops
+  claim if fails Refusal.runs_out(reel, missing) {
+    missing > 0 and missing == length_laid(wanted, reel) - @reels.length(reel)
+  }
 
   // Nothing is laid, swapped or lost where the stroke didn't go.
   claim every cable: Cable {
@@ -134,11 +160,14 @@ pub fn Plan.lay(edit self, stroke: [Walkway], gauge: Gauge) {
     invariant wires.cables == laid_over(@wires.cables, stroke[..at], gauge, swaps)
     invariant wires.generator == @wires.generator
 
+    proof would_loop(wires, @wires.cables, stroke, walkway)
     put(edit wires, Cable { walkway, gauge }, swaps)
     proof lays_one_more(@wires.cables, stroke[..at], walkway, gauge, swaps)
     prove stroke[..at + 1] == stroke[..at] + [walkway]
   }
 
+  prove wires.cables == wanted
+  proof closed_no_loop(wires, @wires.cables, stroke)
   check_reel(wires, @reels, :thick)
   check_reel(wires, @reels, :thin)
   @wires = wires
@@ -149,25 +178,12 @@ spec fn with_cable(cables: [Cable], cable: Cable, swaps: Bool) -> [Cable] {
   cables.map(other => if swaps and other.walkway == cable.walkway { cable } else { other })
 }
 
-proof fn lays_one_more(
-  cables: [Cable],
-  stroke: [Walkway],
-  walkway: Walkway,
-  gauge: Gauge,
-  swaps: Bool,
-) {
-  spec before = laid_over(cables, stroke, gauge, swaps)
-  claim laid_over(cables, stroke + [walkway], gauge, swaps)
-    == with_cable(before, Cable { walkway, gauge }, swaps)
-
-  prove covers(before, walkway) == (covers(cables, walkway) or stroke.has(walkway))
-}
-
 fn put(edit wires: Network, cable: Cable, swaps: Bool) {
   claim if succeeds { wires.cables == with_cable(old wires.cables, cable, swaps) }
   claim wires.generator == old wires.generator
   spec were_joined = old wires.are_joined(cable.walkway.from, cable.walkway.to)
   claim fails == (were_joined and not covers(old wires.cables, cable.walkway))
+  claim if fails { fails Refusal.closes_loop(_) }
   claim if succeeds { covers(wires.cables, cable.walkway) }
   claim every walkway: Walkway {
     if covers(old wires.cables, walkway) { covers(wires.cables, walkway) }
@@ -183,7 +199,11 @@ fn put(edit wires: Network, cable: Cable, swaps: Bool) {
 }
 
 fn check_reel(wires: Network, reels: Reels, gauge: Gauge) {
-  claim fails == (length_laid(wires.cables, gauge) > reels.length(gauge))
+  spec over = length_laid(wires.cables, gauge) - reels.length(gauge)
+  claim fails == (over > 0)
+  claim if fails {
+    fails Refusal.runs_out(reel, missing) and reel == gauge and missing == over
+  }
 
   missing_meters = meters_of(wires.cables, gauge) - reels.length(gauge)
   if missing_meters > 0 { fail Refusal.runs_out(gauge, missing_meters) }
