@@ -69,6 +69,28 @@ pub type Outcome = accepted(Plan) | refused(Refusal)
 
 // What would come of making this stroke with this tool.
 pub fn Plan.after(self, tool: Tool, stroke: [Walkway]) -> Outcome {
+  spec wanted = match tool {
+    :reel(gauge) => with_stroke(@wires.cables, stroke, gauge)
+    :winder => without_stroke(@wires.cables, stroke)
+  }
+
+  spec loops = tool != :winder and closes_a_loop(@wires.cables, stroke)
+
+  // Only one of these can be so, and so a stroke that keeps the rules is accepted.
+  claim match result {
+    :accepted(next) => not loops and next.wires.cables == wanted and fits(wanted, @reels)
+    :refused(:closes_loop(_)) => loops
+    :refused(:runs_out(reel, missing)) =>
+      not loops and missing > 0 and missing == length_laid(wanted, reel) - @reels.length(reel)
+  }
+
+  claim if result is :accepted(next) {
+    next.reels == @reels and next.wires.generator == @wires.generator
+  }
+
+  // A player can always get their cable back.
+  claim if tool == :winder { result is :accepted(_) }
+
   var next = self
   match tool {
     :reel(gauge) => next.lay(stroke, gauge) catch refusal { return :refused(refusal) }
@@ -144,7 +166,14 @@ pub fn Plan.lay(edit self, stroke: [Walkway], gauge: Gauge) {
     stroke.has(cable.walkway) or @wires.cables.has(cable) == (old @wires.cables).has(cable)
   }
 
-  // A Network has no loops, so these two mean that a stroke that would close one is refused.
+  // A thick stroke never leaves a thin link in its own length.
+  claim if succeeds and gauge == :thick {
+    every cable in @wires.cables {
+      if stroke.has(cable.walkway) { cable.gauge == :thick }
+    }
+  }
+
+  // It never leaves a gap, in the stroke or in what was there before.
   claim if succeeds {
     every walkway in stroke { covers(@wires.cables, walkway) }
   }
@@ -211,9 +240,24 @@ fn check_reel(wires: Network, reels: Reels, gauge: Gauge) {
 
 // Takes up whatever cable the stroke follows, and puts it back on its reel.
 pub fn Plan.wind_in(edit self, stroke: [Walkway]) {
-  for walkway in stroke { @take_up(walkway) }
+  claim @wires.cables == without_stroke(old @wires.cables, stroke)
+  claim @reels == old @reels and @wires.generator == old @wires.generator
+
+  for at, walkway in stroke {
+    invariant @wires.cables == without_stroke(old @wires.cables, stroke[..at])
+
+    @take_up(walkway)
+    proof winds_in_one_more(old @wires.cables, stroke, at)
+  }
+}
+
+spec fn without_stroke(cables: [Cable], stroke: [Walkway]) -> [Cable] {
+  cables.filter(cable => not stroke.has(cable.walkway))
 }
 
 fn Plan.take_up(edit self, walkway: Walkway) {
+  claim @wires.cables == (old @wires.cables).filter(cable => cable.walkway != walkway)
+  claim @reels == old @reels and @wires.generator == old @wires.generator
+
   if @wires.index_of(walkway) is some(index) { @wires.remove(index) }
 }

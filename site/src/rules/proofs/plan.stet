@@ -1,4 +1,4 @@
-// The lemmas behind the claims of Plan.lay.
+// The lemmas behind the claims of Plan.lay and Plan.wind_in.
 part of plan
 
 proof fn lays_one_more(
@@ -34,4 +34,10 @@ proof fn closed_no_loop(wires: Network, cables: [Cable], stroke: [Walkway]) {
   prove every i, cable in wires.cables { not is_in_loop(cable.walkway, cables, stroke) } by {
     prove crosses(cable.walkway, wires.far_sides[i])
   }
+}
+
+proof fn winds_in_one_more(cables: [Cable], stroke: [Walkway], at: Int) {
+  require 0 <= at < stroke.size
+  claim without_stroke(cables, stroke[..at + 1])
+    == without_stroke(cables, stroke[..at]).filter(cable => cable.walkway != stroke[at])
 }
