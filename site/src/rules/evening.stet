@@ -12,12 +12,31 @@ pub type Status = closed | unpowered | too_dim | trading
 pub fn Status.is_losing_trade(self) -> Bool { self is :unpowered | :too_dim }
 
 pub fn Market.lamp(self, wires: Network, stall: Stall, tick: Int) -> Int {
+  claim result == power.light_at(wires, @stalls, tick, stall.post)
+
   power.brightness(wires, @stalls, tick, stall.post)
 }
 
+// The stall is open, and its lamp is above the mark.
+spec fn Market.may_trade(self, wires: Network, stall: Stall, tick: Int) -> Bool {
+  stall.opens <= tick < stall.closes
+    and power.light_at(wires, @stalls, tick, stall.post) * 100 > @mark * power.full
+}
+
+spec fn Market.has_status(self, wires: Network, stall: Stall, tick: Int, status: Status) -> Bool {
+  is_open = stall.opens <= tick < stall.closes
+  is_wired = wires.are_joined(wires.generator, stall.post)
+  match status {
+    :closed => not is_open
+    :unpowered => is_open and not is_wired
+    :too_dim => is_open and is_wired and not @may_trade(wires, stall, tick)
+    :trading => @may_trade(wires, stall, tick)
+  }
+}
+
 pub fn Market.status(self, wires: Network, stall: Stall, tick: Int) -> Status {
-  spec is_bright = @lamp(wires, stall, tick) * 100 > @mark * power.full
-  claim (result == :trading) == (stall.opens <= tick < stall.closes and is_bright)
+  claim @has_status(wires, stall, tick, result)
+  claim (result == :trading) == @may_trade(wires, stall, tick)
 
   if not stall.is_open(tick) { return :closed }
   if not wires.is_powered(stall.post) { return :unpowered }
@@ -28,6 +47,21 @@ pub fn Market.status(self, wires: Network, stall: Stall, tick: Int) -> Status {
 pub data Reading { stall: Stall, status: Status, percent: Int, is_wired: Bool }
 
 pub fn Market.readings(self, wires: Network, tick: Tick) -> List<Reading> {
+  claim result.size == @stalls.size
+  claim every i, stall in @stalls {
+    reading = result[i]
+    light = power.light_at(wires, @stalls, tick, stall.post)
+    reading.stall == stall
+      and @has_status(wires, stall, tick, reading.status)
+      and (reading.percent - 1) * power.full < light * 100 <= reading.percent * power.full
+      and reading.is_wired == wires.are_joined(wires.generator, stall.post)
+  }
+
+  // The figure on an open stall's lamp never contradicts whether it's trading.
+  claim every reading in result {
+    reading.status == :closed or (reading.status == :trading) == (reading.percent > @mark)
+  }
+
   @stalls.map(stall => Reading {
     stall,
     status: @status(wires, stall, tick),
@@ -41,7 +75,7 @@ pub data Diary { stall: Stall, statuses: List<Status> } where statuses.size == m
 
 pub fn Market.diary(self, wires: Network, stall: Stall) -> Diary {
   claim result.stall == stall
-  claim every tick in 0..midnight { result.statuses[tick] == @status(wires, stall, tick) }
+  claim every tick in 0..midnight { @has_status(wires, stall, tick, result.statuses[tick]) }
 
   Diary { stall, statuses: List.filled_by(midnight, tick => @status(wires, stall, tick)) }
 }

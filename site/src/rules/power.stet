@@ -7,12 +7,35 @@ import ./stalls { Stall }
 pub const full = 1_000_000
 pub const one_percent = 10_000
 
+// These three say what `load`, `loss` and `brightness` have to come to. Every claim about a lamp
+// is stated through them, and not through the code.
+spec fn open_watts_beyond(wires: Network, stalls: [Stall], tick: Int, index: Int) -> Int {
+  require 0 <= index < wires.cables.size
+
+  stalls
+    .filter(stall => stall.opens <= tick < stall.closes and wires.feeds(index, stall.post))
+    .sum(stall => Int(stall.dish.watts))
+}
+
+spec fn light_lost_in(wires: Network, stalls: [Stall], tick: Int, index: Int) -> Int {
+  require 0 <= index < wires.cables.size
+
+  per_meter = if wires.cables[index].gauge == :thin { 4 } else { 1 }
+  open_watts_beyond(wires, stalls, tick, index) * wires.cables[index].walkway.meters * per_meter
+}
+
+pub spec fn light_at(wires: Network, stalls: [Stall], tick: Int, post: Post) -> Int {
+  lost = range_list(0, wires.cables.size).sum(index => {
+    if wires.feeds(index, post) { light_lost_in(wires, stalls, tick, index) } else { 0 }
+  })
+
+  if wires.are_joined(wires.generator, post) { max(1_000_000 - lost, 0) } else { 0 }
+}
+
 // The watts that the cable at `index` carries. An open stall draws power however dim its lamp is.
 pub fn load(wires: Network, stalls: [Stall], tick: Int, index: Int) -> Int {
   require 0 <= index < wires.cables.size
-  spec open_beyond =
-    stalls.filter(stall => stall.opens <= tick < stall.closes and wires.feeds(index, stall.post))
-  claim result == open_beyond.sum(stall => Int(stall.dish.watts))
+  claim result == open_watts_beyond(wires, stalls, tick, index)
   claim result >= 0
 
   var watts = 0
@@ -26,8 +49,7 @@ pub fn load(wires: Network, stalls: [Stall], tick: Int, index: Int) -> Int {
 // The brightness that the cable at `index` takes from every lamp beyond it.
 pub fn loss(wires: Network, stalls: [Stall], tick: Int, index: Int) -> Int {
   require 0 <= index < wires.cables.size
-  spec per_meter = if wires.cables[index].gauge == :thin { 4 } else { 1 }
-  claim result == load(wires, stalls, tick, index) * wires.cables[index].walkway.meters * per_meter
+  claim result == light_lost_in(wires, stalls, tick, index)
   claim result >= 0
 
   cable = wires.cables[index]
@@ -35,11 +57,7 @@ pub fn loss(wires: Network, stalls: [Stall], tick: Int, index: Int) -> Int {
 }
 
 pub fn brightness(wires: Network, stalls: [Stall], tick: Int, post: Post) -> Int {
-  spec lost = range_list(0, wires.cables.size).sum(index => {
-    if wires.feeds(index, post) { loss(wires, stalls, tick, index) } else { 0 }
-  })
-
-  claim result == (if wires.is_powered(post) { max(full - lost, 0) } else { 0 })
+  claim result == light_at(wires, stalls, tick, post)
   claim 0 <= result <= full
   claim if post == wires.generator { result == full }
 
@@ -53,11 +71,14 @@ pub fn brightness(wires: Network, stalls: [Stall], tick: Int, post: Post) -> Int
 }
 
 pub fn is_above_mark(light: Int, mark_percent: u8) -> Bool {
+  claim result == (light * 100 > mark_percent * full)
+
   light > Int(mark_percent) * one_percent
 }
 
 // This rounds up, so that the figure on a lamp is above the mark just when the lamp is.
 pub fn shown_percent(light: Int) -> Int {
+  claim (result - 1) * full < light * 100 <= result * full
   claim every mark: u8 { (result > mark) == is_above_mark(light, mark) }
 
   light.ceil_div(one_percent)
