@@ -2,7 +2,7 @@
 import extra/undo
 import ./progress
 import ./rules/clock { Tick, midnight }
-import ./rules/evening { Diary, earliest_trouble }
+import ./rules/evening { Diary, earliest_trouble, meals_sold }
 import ./rules/night { Day, Score }
 import ./rules/plan { Plan }
 import ./rules/stalls { Stall }
@@ -31,7 +31,7 @@ pub live can_redo = @phase == :planning and @history.can_redo()
 pub live played_to: Tick = if @phase == :playing { @tick } else { midnight }
 
 pub live score = Score {
-  meals: u16(@diaries.sum(diary => diary.meals_before(@played_to))),
+  meals: u16(meals_sold(@diaries, @played_to)),
   meters: u16(@laid.total_used()),
 }
 
@@ -97,8 +97,7 @@ pub fn look_at(moment: Tick) {
 }
 
 pub fn open_market() {
-  market = @tonight.market
-  @diaries = market.stalls.map(stall => market.diary(@laid.wires, stall))
+  @diaries = @tonight.market.diaries(@laid.wires)
   @tick = 0
   @phase = :playing
 }

@@ -4,6 +4,8 @@ import ./network { Network }
 import ./power
 import ./stalls { Stall }
 
+part proofs/evening
+
 // `mark` is the brightness, in percent, that a lamp has to stay above.
 pub data Market { stalls: List<Stall>, mark: u8 }
 
@@ -75,12 +77,39 @@ pub data Diary { stall: Stall, statuses: List<Status> } where statuses.size == m
 
 pub fn Market.diary(self, wires: Network, stall: Stall) -> Diary {
   claim result.stall == stall
-  claim every tick in 0..midnight { @has_status(wires, stall, tick, result.statuses[tick]) }
+  claim @is_diary(wires, result)
 
   Diary { stall, statuses: List.filled_by(midnight, tick => @status(wires, stall, tick)) }
 }
 
+pub fn Market.diaries(self, wires: Network) -> List<Diary> {
+  claim @are_diaries(wires, result)
+
+  @stalls.map(stall => @diary(wires, stall))
+}
+
+spec fn Market.is_diary(self, wires: Network, diary: Diary) -> Bool {
+  every tick in 0..midnight { @has_status(wires, diary.stall, tick, diary.statuses[tick]) }
+}
+
+spec fn Market.are_diaries(self, wires: Network, diaries: [Diary]) -> Bool {
+  diaries.size == @stalls.size
+    and every i, diary in diaries { diary.stall == @stalls[i] and @is_diary(wires, diary) }
+}
+
+spec fn meals_in(diary: Diary, end: Tick) -> Int {
+  diary.statuses[..end].count(status => status == :trading) * diary.stall.dish.meals_per_tick
+}
+
+pub fn meals_sold(diaries: [Diary], end: Tick) -> Int {
+  claim result == diaries.sum(diary => meals_in(diary, end))
+
+  diaries.sum(diary => diary.meals_before(end))
+}
+
 pub fn Diary.meals_before(self, end: Tick) -> Int {
+  claim result == meals_in(self, end)
+
   @statuses[..end].count(status => status == :trading) * @stall.dish.meals_per_tick
 }
 
@@ -135,9 +164,9 @@ pub fn Market.demand(self, tick: Int) -> Int {
 }
 
 // A stall that no cable reaches sells nothing, whatever the mark is.
-pub proof fn needs_a_cable(market: Market, wires: Network, stall: Stall, end: Tick) {
-  require not wires.is_powered(stall.post)
-  claim market.diary(wires, stall).meals_before(end) == 0
+pub proof fn needs_a_cable(market: Market, wires: Network, diary: Diary, end: Tick) {
+  require market.is_diary(wires, diary) and not wires.are_joined(wires.generator, diary.stall.post)
+  claim diary.meals_before(end) == 0
 }
 
 // The takings go up in just those ticks in which the stall is trading.
@@ -146,4 +175,35 @@ pub proof fn sells_only_while_trading(diary: Diary, tick: Tick) {
 
   spec sold = diary.meals_before(tick + 1) - diary.meals_before(tick)
   claim sold == (if diary.statuses[tick] == :trading { diary.stall.dish.meals_per_tick } else { 0 })
+}
+
+spec fn Market.meals_earned(self, wires: Network, stall: Stall, end: Tick) -> Int {
+  range_list(0, end).count(tick => @may_trade(wires, stall, tick)) * stall.dish.meals_per_tick
+}
+
+// This goes all the way from the cables to the total: it's each stall's meals for each tick in
+// which it was open and above the mark.
+pub proof fn sells_what_was_earned(market: Market, wires: Network, diaries: [Diary], end: Tick) {
+  require market.are_diaries(wires, diaries)
+  claim meals_sold(diaries, end)
+    == market.stalls.sum(stall => market.meals_earned(wires, stall, end))
+
+  prove every diary in diaries {
+    meals_in(diary, end) == market.meals_earned(wires, diary.stall, end)
+  } by {
+    trades_when_it_may(market, wires, diary, end)
+  }
+
+  prove market.stalls == diaries.map(diary => diary.stall)
+}
+
+// A stall is said to have lost the meals of just those ticks in which it was open and couldn't
+// trade.
+pub proof fn loses_only_in_trouble(market: Market, wires: Network, diary: Diary) {
+  require market.is_diary(wires, diary)
+
+  spec ticks = range_list(0, midnight).count(tick => has_trouble(diary, tick))
+  claim diary.meals_lost() == ticks * diary.stall.dish.meals_per_tick
+
+  trades_or_has_trouble(market, wires, diary, midnight)
 }
