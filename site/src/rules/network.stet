@@ -82,6 +82,11 @@ pub fn Network.index_of(self, walkway: Walkway) -> Int? {
 
 // The cables that already join the walkway's ends, and so would make a loop with it.
 pub fn Network.way_round(self, walkway: Walkway) -> List<Walkway> {
+  claim every other: Walkway {
+    result.has(other)
+      == any i, cable in @cables { cable.walkway == other and crosses(walkway, @far_sides[i]) }
+  }
+
   var way = List<Walkway>()
   for i, cable in @cables {
     if crosses(walkway, @far_sides[i]) { way.push(cable.walkway) }

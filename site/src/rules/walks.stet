@@ -1,5 +1,5 @@
 // Proofs that a Network's bookkeeping agrees with what you'd find by walking along its cables.
-import ./gardens { Post }
+import ./gardens { Post, Walkway }
 import ./network { Network, is_sealed }
 
 // A walk visits `posts` in turn, and `steps` has the index of the cable from each to the next.
@@ -37,6 +37,40 @@ pub proof fn feeds_what_is_beyond(wires: Network, posts: [Post], steps: [Int], c
   claim wires.feeds(cable, posts[steps.size]) == steps.has(cable)
 
   joins_its_ends(wires, posts, steps)
+  counts_crossings(wires, posts, steps, cable)
+}
+
+// No cable feeds a post that's cut off from the generator.
+pub proof fn feeds_no_island(wires: Network, cable: Int, post: Post) {
+  require 0 <= cable < wires.cables.size and not wires.are_joined(wires.generator, post)
+  claim not wires.feeds(cable, post)
+}
+
+// A cable that's cut off from the generator feeds no post.
+pub proof fn island_feeds_nothing(wires: Network, cable: Int, post: Post) {
+  require 0 <= cable < wires.cables.size
+  require not wires.are_joined(wires.generator, wires.cables[cable].walkway.from)
+  claim not wires.feeds(cable, post)
+
+  // No cable would lead from the generator to the posts that it fed.
+  spec fed = Post.all.filter(other => wires.feeds(cable, other))
+  prove every other: Post { fed.has(other) == wires.feeds(cable, other) }
+  prove is_sealed(fed, wires.cables)
+}
+
+// The way round a walkway has just the cables of the direct way between its ends.
+pub proof fn finds_the_way_round(
+  wires: Network,
+  posts: [Post],
+  steps: [Int],
+  cable: Int,
+  gap: Walkway,
+) {
+  require is_walk(wires, posts, steps) and 0 <= cable < wires.cables.size
+  require posts[0] == gap.from and posts[steps.size] == gap.to
+  require steps.count(step => step == cable) <= 1
+  claim wires.way_round(gap).has(wires.cables[cable].walkway) == steps.has(cable)
+
   counts_crossings(wires, posts, steps, cable)
 }
 
