@@ -3,7 +3,7 @@ import json { Json }
 import ./evening { Market }
 import ./gardens { Post, Walkway, walkways }
 import ./network { Cable }
-import ./plan { Plan, Reels }
+import ./plan { Plan, Reels, can_be_laid_again }
 
 pub table Day | label: Str {
   monday      | "Mon"
@@ -35,6 +35,8 @@ pub data Night {
 }
 
 pub fn Night.is_open(self, walkway: Walkway) -> Bool {
+  claim result == every closed in (@closure?.walkways else []) { closed != walkway }
+
   not (@closure is some(closure) and closure.walkways.has(walkway))
 }
 
@@ -49,8 +51,20 @@ pub fn Night.record_meters(self) -> Int { @fundi_cables.sum(cable => Int(cable.w
 
 // Lays the cables by the usual rules, and leaves out any that those refuse.
 pub fn Night.plan_with(self, cables: [Cable]) -> Plan {
+  claim result.reels == @reels and result.wires.generator == @generator
+  claim every cable in result.wires.cables { cables.has(cable) and @is_open(cable.walkway) }
+
+  // Nobody loses work: any plan that could have been made tonight comes back whole.
+  spec is_whole_plan = (every cable in cables { @is_open(cable.walkway) })
+    and any saved: Plan { saved.reels == @reels and saved.wires.cables == cables }
+  claim if is_whole_plan { result.wires.cables == cables }
+
   var laid = Plan(@generator, @reels)
-  for cable in cables {
+  for at, cable in cables {
+    invariant every kept in laid.wires.cables { cables.has(kept) and @is_open(kept.walkway) }
+    invariant if is_whole_plan { laid.wires.cables == cables[..at] }
+
+    proof can_be_laid_again(cables, @reels, at)
     if @is_open(cable.walkway) {
       _ = laid.lay([cable.walkway], cable.gauge) catch _ {}
     }

@@ -261,3 +261,26 @@ fn Plan.take_up(edit self, walkway: Walkway) {
 
   if @wires.index_of(walkway) is some(index) { @wires.remove(index) }
 }
+
+// Each of a plan's cables would be accepted on top of those before it.
+pub proof fn can_be_laid_again(cables: [Cable], reels: Reels, at: Int) {
+  require 0 <= at < cables.size
+
+  spec stroke = [cables[at].walkway]
+  claim if any saved: Plan { saved.reels == reels and saved.wires.cables == cables } {
+    with_stroke(cables[..at], stroke, cables[at].gauge) == cables[..at + 1]
+      and not closes_a_loop(cables[..at], stroke)
+      and fits(cables[..at + 1], reels)
+  }
+
+  prove every saved: Plan {
+    if saved.wires.cables == cables {
+      not covers(cables[..at], cables[at].walkway) and not closes_a_loop(cables[..at], stroke)
+    }
+  } by {
+    prove crosses(cables[at].walkway, saved.wires.far_sides[at])
+  }
+
+  part_is_shorter(cables, at + 1, :thick)
+  part_is_shorter(cables, at + 1, :thin)
+}

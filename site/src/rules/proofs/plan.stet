@@ -41,3 +41,10 @@ proof fn winds_in_one_more(cables: [Cable], stroke: [Walkway], at: Int) {
   claim without_stroke(cables, stroke[..at + 1])
     == without_stroke(cables, stroke[..at]).filter(cable => cable.walkway != stroke[at])
 }
+
+proof fn part_is_shorter(cables: [Cable], end: Int, gauge: Gauge) {
+  require 0 <= end <= cables.size
+  claim length_laid(cables[..end], gauge) <= length_laid(cables, gauge)
+
+  prove cables == cables[..end] + cables[end..]
+}
