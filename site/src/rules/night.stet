@@ -85,7 +85,19 @@ pub type Goal = most_meals | every_meal | record
 // Two thirds of the meals earn the first lantern.
 pub fn Night.fair_meals(self) -> Int { (@market.most_meals() * 2).ceil_div(3) }
 
+spec fn Night.earns(self, goal: Goal, score: Score) -> Bool {
+  all_meals = @market.stalls.sum(stall => max(stall.closes - stall.opens, 0) * stall.dish.meals_per_tick)
+  fundi_meters = @fundi_cables.sum(cable => Int(cable.walkway.meters))
+  match goal {
+    :most_meals => score.meals * 3 >= all_meals * 2
+    :every_meal => score.meals >= all_meals
+    :record => score.meals >= all_meals and score.meters <= fundi_meters
+  }
+}
+
 pub fn Night.is_met(self, goal: Goal, score: Score) -> Bool {
+  claim result == @earns(goal, score)
+
   is_sold_out = score.meals >= @market.most_meals()
   match goal {
     :most_meals => score.meals >= @fair_meals()
@@ -94,4 +106,14 @@ pub fn Night.is_met(self, goal: Goal, score: Score) -> Bool {
   }
 }
 
-pub fn Night.lanterns(self, score: Score) -> Int { Goal.all.count(goal => @is_met(goal, score)) }
+pub fn Night.lanterns(self, score: Score) -> Int {
+  claim result == Int(@earns(:most_meals, score)) + Int(@earns(:every_meal, score)) + Int(@earns(:record, score))
+
+  Goal.all.count(goal => @is_met(goal, score))
+}
+
+// Only the best score is kept, so a new best mustn't put out a lantern that the old one lit.
+pub proof fn keeps_every_lantern(tonight: Night, goal: Goal, earlier: Score, later: Score) {
+  require later.beats(earlier) and later.meals <= tonight.market.most_meals()
+  claim if tonight.earns(goal, earlier) { tonight.earns(goal, later) }
+}
