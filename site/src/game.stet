@@ -35,6 +35,13 @@ pub live score = Score {
   meters: u16(@laid.total_used()),
 }
 
+// These are tested after every event of every page test.
+tested claim @laid.reels == @tonight.reels and @laid.wires.generator == @tonight.generator
+tested claim @laid.wires.cables.all(cable => @tonight.is_open(cable.walkway))
+
+tested claim (@phase == :planning and @diaries.is_empty())
+  or @diaries == @tonight.market.diaries(@laid.wires)
+
 task run_clock {
   run while @phase == :playing
 

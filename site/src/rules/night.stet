@@ -86,7 +86,8 @@ pub type Goal = most_meals | every_meal | record
 pub fn Night.fair_meals(self) -> Int { (@market.most_meals() * 2).ceil_div(3) }
 
 spec fn Night.earns(self, goal: Goal, score: Score) -> Bool {
-  all_meals = @market.stalls.sum(stall => max(stall.closes - stall.opens, 0) * stall.dish.meals_per_tick)
+  all_meals =
+    @market.stalls.sum(stall => max(stall.closes - stall.opens, 0) * stall.dish.meals_per_tick)
   fundi_meters = @fundi_cables.sum(cable => Int(cable.walkway.meters))
   match goal {
     :most_meals => score.meals * 3 >= all_meals * 2
@@ -107,7 +108,10 @@ pub fn Night.is_met(self, goal: Goal, score: Score) -> Bool {
 }
 
 pub fn Night.lanterns(self, score: Score) -> Int {
-  claim result == Int(@earns(:most_meals, score)) + Int(@earns(:every_meal, score)) + Int(@earns(:record, score))
+  claim result
+    == Int(@earns(:most_meals, score))
+      + Int(@earns(:every_meal, score))
+      + Int(@earns(:record, score))
 
   Goal.all.count(goal => @is_met(goal, score))
 }

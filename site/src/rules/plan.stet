@@ -155,6 +155,10 @@ pub fn Plan.lay(edit self, stroke: [Walkway], gauge: Gauge) {
   claim if fails { identical(self, old self) } else { @wires.cables == wanted }
   claim @reels == old @reels and @wires.generator == old @wires.generator
 
+  // The other claims would allow a legal stroke to crash or hang.
+  claim never panics
+  claim terminates
+
   // A refusal gives the true reason.
   claim (fails Refusal.closes_loop(_)) == loops
   claim if fails Refusal.runs_out(reel, missing) {
