@@ -30,6 +30,38 @@ test "a worse evening doesn't replace the best" {
   expect tab.texts(css("#best")) == ["Your best is 300 meals with 88 m of cable."]
 }
 
+test "the same meals with less cable replace the best, in an evening that's watched to its end" {
+  tab = open_tab("/")
+  draw(tab, [:c2, :b2])
+  draw(tab, [:a7, :a8])
+  skip_evening(tab)
+  tab.click("Back to the cables")
+  expect tab.texts(css("#best")) == ["Your best is 120 meals with 32 m of cable."]
+  tab.click("Undo")
+  tab.click("Open the market")
+  wait(19s)
+  tab.reload()
+  expect tab.texts(css("#best")) == ["Your best is 120 meals with 18 m of cable."]
+}
+
+test "an undo and a redo are saved too" {
+  tab = open_tab("/")
+  draw(tab, [:c2, :b2])
+  draw(tab, [:c2, :c3])
+  tab.click("Undo")
+  expect reels(open_tab("/")) == [30, 62]
+  tab.click("Redo")
+  expect reels(open_tab("/")) == [30, 48]
+}
+
+test "a night's lanterns aren't changed by looking at another night" {
+  tab = open_tab("/")
+  tab.store(:local, "night-market", `{"nights":[["monday",{"best":{"meals":300,"meters":89}}]]}`)
+  expect tab.count(css(".week .lit")) == 2 and tab.count(css(".goals .met")) == 2
+  tab.click(css(".day", text: "Sun"))
+  expect tab.count(css(".week .lit")) == 2 and tab.count(css(".goals .met")) == 0
+}
+
 test "leaving in the middle of an evening scores neither night" {
   tab = open_tab("/")
   wire_monday_well(tab)
@@ -45,6 +77,41 @@ test "two tabs add to the same plan" {
   draw(second, [:c2, :c3])
   expect reels(first) == [30, 48] and reels(second) == [30, 48]
   expect first.is_disabled("Undo")
+}
+
+test "two tabs on different nights keep each other's work, and their own undo" {
+  (first, second) = (open_tab("/"), open_tab("/"))
+  draw(first, [:c2, :b2])
+  first.click("Open the market")
+  second.click(css(".day", text: "Tue"))
+  draw(second, [:d4, :d3])
+  first.click("Skip to midnight")
+  first.click("Back to the cables")
+  expect not first.is_disabled("Undo") and not second.is_disabled("Undo")
+
+  third = open_tab("/")
+  expect reels(third) == [80, 104]
+  third.click(css(".day", text: "Mon"))
+  expect reels(third) == [30, 62]
+  expect third.texts(css("#best")) == ["Your best is 120 meals with 18 m of cable."]
+}
+
+test "the game can be played and saved after its save was damaged" {
+  tab = open_blank_tab()
+  tab.store(:local, "night-market", `{"nights":[["monday",{"cab`)
+  tab.visit("/")
+  draw(tab, [:c2, :b2])
+  tab.reload()
+  expect reels(tab) == [30, 62]
+}
+
+test "with no room to save, each night keeps its cables while the page is open" {
+  tab = open_tab("/")
+  tab.set_storage_full(true)
+  draw(tab, [:c2, :b2])
+  tab.click(css(".day", text: "Tue"))
+  tab.click(css(".day", text: "Mon"))
+  expect reels(tab) == [30, 62]
 }
 
 test "saved cables that loop, cross a lawn or overrun a reel are left out" {
