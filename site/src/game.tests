@@ -1,5 +1,5 @@
 import test_tabs { css, open_tab, wait }
-import ./helpers { advice, draw, reels, skip_evening, wire_monday_badly, wire_monday_well }
+import ./helpers { advice, draw, hold, reels, skip_evening, wire_monday_badly, wire_monday_well }
 
 with test_tabs
 
@@ -46,6 +46,38 @@ test "the clock goes back to the earliest trouble, whichever stall had it" {
   expect tab.texts(css("#clock")) == ["18:00"]
 }
 
+test "the clock goes back to trouble that began before the rush" {
+  tab = open_tab("/")
+  tab.click(css(".day", text: "Tue"))
+  expect tab.texts(css("#clock")) == ["20:30"]
+
+  // This reaches the two who open at 18:00. Zuhura is next.
+  draw(tab, [:d4, :c5, :east, :b6, :a6])
+  draw(tab, [:d4, :c4, :west, :b3, :b2])
+  skip_evening(tab)
+  tab.click("Back to the cables")
+  expect tab.texts(css("#clock")) == ["18:30"]
+}
+
+test "the evening plays its last tick before it ends" {
+  tab = open_tab("/")
+  tab.click("Open the market")
+  wait(17_700ms)
+  expect tab.texts(css("#clock")) == ["23:50"] and tab.count(css("dialog")) == 0
+  expect advice(tab) == "No power reaches Babu and Juma."
+  wait(500ms)
+  expect tab.texts(css("dialog h2")) == ["A dark night"]
+  expect tab.texts(css("dialog button")) == ["Back to the cables"]
+}
+
+test "a half-made stroke and the keyboard's place don't carry over to another night" {
+  tab = open_tab("/")
+  tab.press_in(css("#map"), "enter")
+  expect tab.count(css(".stroke, .cursor")) == 2
+  tab.click(css(".day", text: "Fri"))
+  expect tab.count(css(".stroke, .cursor")) == 0
+}
+
 test "wasted cable costs the third lantern" {
   tab = open_tab("/")
   wire_monday_well(tab)
@@ -68,7 +100,9 @@ test "no cable is laid during the evening, and a half-made stroke is dropped" {
   tab = open_tab("/")
   draw(tab, [:c2])
   tab.click("Open the market")
-  draw(tab, [:c2, :b2])
+  hold(tab, [:c2, :b2])
+  expect tab.count(css(".cable, .stroke")) == 0
+  tab.pointer_up()
   expect tab.count(css(".cable")) == 0
   tab.click("Stop")
   draw(tab, [:b2])

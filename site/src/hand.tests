@@ -69,6 +69,15 @@ test "a touch that's interrupted lays nothing" {
   expect reels(tab) == [30, 80]
 }
 
+test "leaving the window drops a stroke" {
+  tab = open_tab("/")
+  hold(tab, [:c2, :b2])
+  expect reels(tab) == [30, 62]
+  tab.hide()
+  tab.show()
+  expect reels(tab) == [30, 80]
+}
+
 test "a second finger doesn't disturb a stroke" {
   tab = open_tab("/")
   tab.finger_down(css("#map"), 194.0, 388.0)

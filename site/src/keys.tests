@@ -23,6 +23,34 @@ test "winding in everything can be undone" {
   expect reels(tab) == [2, 20]
 }
 
+test "winding in everything gives back that night's own reels" {
+  tab = open_tab("/")
+  tab.click(css(".day", text: "Tue"))
+  draw(tab, [:d4, :d3])
+  tab.click("Wind in everything")
+  expect reels(tab) == [80, 125]
+}
+
+test "a stroke that changes nothing isn't a step" {
+  tab = open_tab("/")
+  draw(tab, [:c2, :b2])
+  draw(tab, [:b2, :c2])
+  tab.click("Undo")
+  expect reels(tab) == [30, 80]
+}
+
+test "nothing is redone during the evening" {
+  tab = open_tab("/")
+  draw(tab, [:c2, :b2])
+  tab.click("Undo")
+  tab.click("Open the market")
+  tab.press("ctrl+shift+z")
+  expect tab.count(css(".cable")) == 0
+  tab.click("Stop")
+  tab.press("ctrl+shift+z")
+  expect tab.count(css(".cable")) == 1
+}
+
 test "nothing is undone during the evening" {
   tab = open_tab("/")
   draw(tab, [:c2, :b2])
