@@ -1,5 +1,5 @@
 import test_tabs { css, open_tab, wait }
-import ./helpers { advice, draw }
+import ./helpers { advice, draw, wire_monday_well }
 
 with test_tabs
 
@@ -69,6 +69,27 @@ test "each night shows its own mark" {
   tab.click(css(".day", text: "Sat"))
   expect tab.texts(css("#mark")) == ["Lamps must stay above 75%"]
   expect tab.attribute(css(".lamp[data-stall=Ali] .mark"), "transform") == "rotate(270)"
+}
+
+test "the three goals are spelled out" {
+  expect open_tab("/").texts(css(".goals li"))
+    == ["Sell 200 meals", "Sell all 300 meals", "Sell them all with 88 m of cable or less"]
+}
+
+test "the audience is drawn on each walkway that it closes" {
+  tab = open_tab("/")
+  tab.click(css(".day", text: "Sat"))
+  expect tab.attribute(css(".audience"), "d")
+    == "M496 206L624 206M624 206L684 306M684 306L624 406"
+      + "M624 406L496 406M496 406L436 306M436 306L496 206"
+}
+
+test "a good plan is called bright, until every stall has closed" {
+  tab = open_tab("/")
+  wire_monday_well(tab)
+  expect advice(tab).starts_with("Every open stall is bright.")
+  tab.type("Time of evening", "36")
+  expect advice(tab).starts_with("Every stall is closed now.")
 }
 
 test "a lamp's pool of light grows as it brightens" {

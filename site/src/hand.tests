@@ -21,6 +21,14 @@ test "each cable is labeled with the sum of the stalls beyond it" {
   expect tab.texts(css(".load")) == ["2.0 kW", "1.8 kW", "1.8 kW", "1.8 kW", "0.2 kW"]
 }
 
+test "the lamps and loads change as a stroke is drawn, before it's let go" {
+  tab = open_tab("/")
+  free = tab.count(css(".distance"))
+  hold(tab, [:c2, :b2])
+  expect tab.texts(css(".load, .lamp.trading")) == ["1.0 kW", "93%"]
+  expect tab.count(css(".cable.dead")) == 0 and tab.count(css(".distance")) == free - 1
+}
+
 test "clicking the generator and then a stall joins them" {
   tab = open_tab("/")
   draw(tab, [:c2])
@@ -36,6 +44,8 @@ test "a loop is marked as it's drawn, and is then refused at no cost" {
   expect reels(tab) == [30, 30] and tab.count(css(".ring")) == 0
   point_at(tab, :c2)
   expect tab.count(css(".ring")) == 1
+  expect tab.attribute(css(".ring"), "d")
+    == "M190 212L194 388M42 232L190 212M42 232L44 402M194 388L44 402"
   tab.pointer_up()
   expect advice(tab) == "That would close a loop, so it's refused and costs no cable."
   expect reels(tab) == [30, 62] and tab.count(css(".cable")) == 1
@@ -49,6 +59,8 @@ test "a stroke that's longer than the reel is refused" {
   draw(tab, [:c2, :c3, :west, :b4])
   expect advice(tab) == "The thick reel is 10 m short of that, so none is laid."
   expect reels(tab) == [30, 80]
+  tab.click("Thin cable")
+  expect advice(tab) == "Drag from the yellow generator, along the walkways, to a stall's lamp."
 }
 
 test "winding in a trunk leaves its branch on the ground, with no power" {

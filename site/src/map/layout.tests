@@ -14,6 +14,15 @@ test "on a phone the map runs down the screen, and a finger draws where it point
   expect reels(tab) == [30, 62] and tab.texts(css(".stall.trading .name")) == ["Asha"]
 }
 
+test "an arrow key goes the way that it points on a flipped map too" {
+  tab = open_tab("/")
+  tab.resize(390, 844)
+  wait(100ms)
+  tab.focus(css("#map"))
+  for key in ["enter", "left", "enter"] { tab.press(key) }
+  expect tab.texts(css(".stall.trading .name")) == ["Asha"]
+}
+
 test "the busiest night fits the window's width, with its controls in view" {
   tab = open_tab("/")
   tab.click(css(".day", text: "Sun"))
