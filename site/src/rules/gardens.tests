@@ -5,6 +5,26 @@ test "a walkway's length is rounded to whole meters, and is the same both ways" 
   expect walkway_between(:a1, :a3) is none
 }
 
+test "no two walkways join the same posts" {
+  for walkway in walkways {
+    expect walkways.count(other => other.other_end(walkway.from) == walkway.to) == 1
+  }
+}
+
+test "no route can be shortened by coming to its goal along another walkway" {
+  start = each(Post.all)
+  meters_to = Post.all.map(goal => {
+    route = shortest_route(walkways, start, goal) else panic("every post can be reached")
+    expect route.first() == start and route.last() == goal
+    walkways_along(route).sum(walkway => Int(walkway.meters))
+  })
+
+  expect meters_to[Int(start)] == 0
+  for walkway in walkways {
+    expect (meters_to[Int(walkway.from)] - meters_to[Int(walkway.to)]).abs() <= walkway.meters
+  }
+}
+
 test "every post can be reached" {
   expect shortest_route(walkways, :a1, each(Post.all)) is not none
 }

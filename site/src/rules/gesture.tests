@@ -42,6 +42,11 @@ test "a new drag forgets a stray anchor" {
   expect gesture.posts(walkways) == [:d1, :d2]
 }
 
+test "a post that's under the tide can't be pressed" {
+  expect Gesture.idle.target_at(night_of(:monday), Post.a4.point()) == :post(:a4)
+  expect Gesture.idle.target_at(night_of(:friday), Post.a4.point()) == :lawn
+}
+
 type Motion = press | move | release
 
 test "a stroke stays on open walkways, wherever the pointer goes" (

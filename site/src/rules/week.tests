@@ -17,6 +17,26 @@ test "the fundi's route would lose meals if it were all thin" {
   expect meals_lost(tonight, tonight.fundi_cables.map(cable => Cable { ..cable, gauge: :thin })) > 0
 }
 
+// The mark, the thick reel, the thin reel, the watts at the rush, the meals, and the record.
+fn figures(day: Day) -> List<Int> {
+  tonight = night_of(day)
+  Night { market, reels, .. } = tonight
+  peak = market.demand(market.rush_hour())
+  [market.mark, reels.thick, reels.thin, peak, market.most_meals(), tonight.record_meters()]
+}
+
+// The fundi would still win a night that a slip had made easier. Saved plans and scores are judged
+// by these figures too, so a change to one can take away a player's cables or lanterns.
+test figures {
+  :monday    => [70, 30, 80, 3000, 300, 88]
+  :tuesday   => [70, 80, 125, 5200, 510, 169]
+  :wednesday => [70, 80, 150, 5800, 546, 198]
+  :thursday  => [65, 105, 150, 3800, 486, 227]
+  :friday    => [70, 115, 190, 6400, 618, 278]
+  :saturday  => [75, 110, 175, 6200, 663, 260]
+  :sunday    => [70, 130, 220, 9200, 978, 320]
+}
+
 test "stalls stand clear of the walkways and of each other" {
   pitched = night_of(each(Day.all)).market.stalls
   for i, one in pitched {
