@@ -193,8 +193,6 @@ pub proof fn sells_what_was_earned(market: Market, wires: Network, diaries: [Dia
   } by {
     trades_when_it_may(market, wires, diary, end)
   }
-
-  prove market.stalls == diaries.map(diary => diary.stall)
 }
 
 // A stall is said to have lost the meals of just those ticks in which it was open and couldn't

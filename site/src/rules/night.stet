@@ -62,6 +62,8 @@ pub fn Night.plan_with(self, cables: [Cable]) -> Plan {
   var laid = Plan(@generator, @reels)
   for at, cable in cables {
     invariant every kept in laid.wires.cables { cables.has(kept) and @is_open(kept.walkway) }
+
+    // No cable of a whole plan has been left out so far.
     invariant if is_whole_plan { laid.wires.cables == cables[..at] }
 
     proof can_be_laid_again(cables, @reels, at)

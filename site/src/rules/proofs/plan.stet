@@ -30,10 +30,6 @@ proof fn closed_no_loop(wires: Network, cables: [Cable], stroke: [Walkway]) {
   }
 
   claim not closes_a_loop(cables, stroke)
-
-  prove every i, cable in wires.cables { not is_in_loop(cable.walkway, cables, stroke) } by {
-    prove crosses(cable.walkway, wires.far_sides[i])
-  }
 }
 
 proof fn winds_in_one_more(cables: [Cable], stroke: [Walkway], at: Int) {
@@ -45,6 +41,4 @@ proof fn winds_in_one_more(cables: [Cable], stroke: [Walkway], at: Int) {
 proof fn part_is_shorter(cables: [Cable], end: Int, gauge: Gauge) {
   require 0 <= end <= cables.size
   claim length_laid(cables[..end], gauge) <= length_laid(cables, gauge)
-
-  prove cables == cables[..end] + cables[end..]
 }
