@@ -39,6 +39,13 @@ test "a stroke that changes nothing isn't a step" {
   expect reels(tab) == [30, 80]
 }
 
+test "choosing the same night again keeps its undo" {
+  tab = open_tab("/")
+  draw(tab, [:c2, :b2])
+  tab.click(css(".day", text: "Mon"))
+  expect not tab.is_disabled("Undo")
+}
+
 test "nothing is redone during the evening" {
   tab = open_tab("/")
   draw(tab, [:c2, :b2])

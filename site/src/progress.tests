@@ -56,10 +56,14 @@ test "an undo and a redo are saved too" {
 
 test "a night's lanterns aren't changed by looking at another night" {
   tab = open_tab("/")
-  tab.store(:local, "night-market", `{"nights":[["monday",{"best":{"meals":300,"meters":89}}]]}`)
-  expect tab.count(css(".week .lit")) == 2 and tab.count(css(".goals .met")) == 2
+  monday = `["monday",{"best":{"meals":300,"meters":89}}]`
+  tuesday = `["tuesday",{"best":{"meals":510,"meters":169}}]`
+  tab.store(:local, "night-market", `{"nights":[` + "{monday},{tuesday}" + "]}")
+  expect tab.count(css(".week .lit")) == 5 and tab.count(css(".goals .met")) == 2
+  tab.click(css(".day", text: "Tue"))
+  expect tab.count(css(".week .lit")) == 5 and tab.count(css(".goals .met")) == 3
   tab.click(css(".day", text: "Sun"))
-  expect tab.count(css(".week .lit")) == 2 and tab.count(css(".goals .met")) == 0
+  expect tab.count(css(".week .lit")) == 5 and tab.count(css(".goals .met")) == 0
 }
 
 test "leaving in the middle of an evening scores neither night" {
