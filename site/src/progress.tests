@@ -1,4 +1,4 @@
-import test_tabs { css, open_blank_tab, open_tab, wait }
+import test_tabs { BrowserTab, css, open_blank_tab, open_tab, wait }
 import ./helpers { draw, reels, skip_evening, wire_monday_well }
 
 with test_tabs
@@ -134,4 +134,17 @@ test "saved cables that loop, cross a lawn or overrun a reel are left out" {
 
 fn saved_cable(ends: (Str, Str), gauge: Str) -> Text {
   json.fill(`{"from": ?, "to": ?, "gauge": ?}`, ends.0, ends.1, gauge)
+}
+
+// A browser that's killed can lose a minute of saves, unless they're in the :unsent area.
+fn crash(tab: BrowserTab) {
+  for key in tab.stored_keys(:local) { tab.store(:local, key, none, is_heard: false) }
+  tab.reload()
+}
+
+test "a stroke outlasts a crash of the browser" {
+  tab = open_tab("/")
+  draw(tab, [:c2, :b2])
+  crash(tab)
+  expect reels(tab) == [30, 62]
 }
