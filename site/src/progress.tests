@@ -1,4 +1,4 @@
-import test_tabs { BrowserTab, css, open_blank_tab, open_tab, wait }
+import test_tabs { BrowserTab, TabStorageArea, css, open_blank_tab, open_tab, wait }
 import ./helpers { draw, reels, skip_evening, wire_monday_well }
 
 with test_tabs
@@ -147,4 +147,15 @@ test "a stroke outlasts a crash of the browser" {
   draw(tab, [:c2, :b2])
   crash(tab)
   expect reels(tab) == [30, 62]
+}
+
+test "nothing at all is saved where a crash could take it" {
+  tab = open_tab("/")
+  wire_monday_well(tab)
+  skip_evening(tab)
+  tab.click("Next night")
+  for area in [TabStorageArea.local, :session, :device, :tab] { expect tab.stored_keys(area) == [] }
+
+  crash(tab)
+  expect tab.texts(css("h2")) == ["Branching out"] and tab.count(css(".week .lit")) == 3
 }
