@@ -10,10 +10,19 @@ data SavedCable is Json { from: Post, to: Post, gauge: Gauge }
 data SavedNight is Json { cables: List<SavedCable> = [], best: Score? = none }
 data Saved is Json { day: Day = :monday, nights: Map<Day, SavedNight> = Map() }
 
-// This counts the saves that other tabs have made.
+// This counts the saves that other tabs have made, and any that came back after a crash.
 pub var outside_changes = 0
 
-live saved = storage.slot("night-market", Saved {}, on.outside_change: @outside_changes += 1)
+// The first release saved here. It's only read, and stands in until there's a newer save.
+live first_save = storage.slot("night-market", Saved {}, on.outside_change: @outside_changes += 1)
+
+// Only the :unsent area outlasts a crash of the browser.
+live saved = storage.slot(
+  "night-market",
+  @first_save.value,
+  area: :unsent,
+  on.outside_change: @outside_changes += 1,
+)
 
 pub fn last_day() -> Day { @saved.value.day }
 

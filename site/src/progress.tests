@@ -1,7 +1,15 @@
-import test_tabs { BrowserTab, TabStorageArea, css, open_blank_tab, open_tab, wait }
+import test_tabs { BrowserTab, TabStorageArea, css, open_tab, wait }
 import ./helpers { draw, reels, skip_evening, wire_monday_well }
 
 with test_tabs
+
+// Opens the page with this text already in its storage.
+fn open_with(area: TabStorageArea, key: Str, text: Str) -> BrowserTab {
+  tab = open_tab("/")
+  tab.store(area, key, text, is_heard: false)
+  tab.reload()
+  tab
+}
 
 test "each night keeps its own cables and lanterns, through a reload" {
   tab = open_tab("/")
@@ -58,7 +66,7 @@ test "a night's lanterns aren't changed by looking at another night" {
   tab = open_tab("/")
   monday = `["monday",{"best":{"meals":300,"meters":89}}]`
   tuesday = `["tuesday",{"best":{"meals":510,"meters":169}}]`
-  tab.store(:local, "night-market", `{"nights":[` + "{monday},{tuesday}" + "]}")
+  tab.store(:unsent, "night-market", `{"nights":[` + "{monday},{tuesday}" + "]}")
   expect tab.count(css(".week .lit")) == 5 and tab.count(css(".goals .met")) == 2
   tab.click(css(".day", text: "Tue"))
   expect tab.count(css(".week .lit")) == 5 and tab.count(css(".goals .met")) == 3
@@ -101,9 +109,7 @@ test "two tabs on different nights keep each other's work, and their own undo" {
 }
 
 test "the game can be played and saved after its save was damaged" {
-  tab = open_blank_tab()
-  tab.store(:local, "night-market", `{"nights":[["monday",{"cab`)
-  tab.visit("/")
+  tab = open_with(each(TabStorageArea.local, :unsent), "night-market", `{"nights":[["monday",{"cab`)
   draw(tab, [:c2, :b2])
   tab.reload()
   expect reels(tab) == [30, 62]
@@ -122,13 +128,8 @@ test "saved cables that loop, cross a lawn or overrun a reel are left out" {
   thin =
     [("c4", "c5"), ("c5", "d4"), ("d4", "c4"), ("a1", "d7")].map(ends => saved_cable(ends, "thin"))
   thick = [("a1", "a2"), ("a2", "a3"), ("a3", "a4")].map(ends => saved_cable(ends, "thick"))
-  tab = open_blank_tab()
-  tab.store(
-    :local,
-    "night-market",
-    `{"nights":[["monday",{"cables":[` + (thin + thick).join(",") + "]}]]}",
-  )
-  tab.visit("/")
+  text = `{"nights":[["monday",{"cables":[` + (thin + thick).join(",") + "]}]]}"
+  tab = open_with(:unsent, "night-market", text)
   expect reels(tab) == [2, 49]
 }
 
@@ -158,4 +159,20 @@ test "nothing at all is saved where a crash could take it" {
 
   crash(tab)
   expect tab.texts(css("h2")) == ["Branching out"] and tab.count(css(".week .lit")) == 3
+}
+
+test "all that the first release saved is carried on, and is left as it was" {
+  monday = `["monday",{"cables":[{"from":"c3","to":"c2","gauge":"thick"}],"best":{"meals":300,"meters":89}}]`
+  tuesday = `["tuesday",{"cables":[{"from":"d3","to":"d4","gauge":"thin"}]}]`
+  text = `{"day":"tuesday","nights":[` + "{monday},{tuesday}" + "]}"
+  tab = open_with(:local, "night-market", text)
+  expect reels(tab) == [80, 104]
+  tab.click("Wind in everything")
+  skip_evening(tab)
+  tab.reload()
+  expect reels(tab) == [80, 125]
+  tab.click(css(".day", text: "Mon"))
+  expect reels(tab) == [16, 80]
+  expect tab.texts(css("#best")) == ["Your best is 300 meals with 89 m of cable."]
+  expect tab.stored(:local, "night-market") == text
 }
