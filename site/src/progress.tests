@@ -176,3 +176,22 @@ test "all that the first release saved is carried on, and is left as it was" {
   expect tab.texts(css("#best")) == ["Your best is 300 meals with 89 m of cable."]
   expect tab.stored(:local, "night-market") == text
 }
+
+// Two tabs that save within a few milliseconds don't see each other's writes, and the later one
+// replaces each key that they both wrote. So `later` is in a browser of its own, and what it
+// writes is then copied over the storage of `earlier`.
+fn save_over(earlier: BrowserTab, later: BrowserTab, deed: fn()) {
+  before = Map.of(later.stored_keys(:unsent), key => (key, later.stored(:unsent, key) else ""))
+  deed()
+  for key in later.stored_keys(:unsent) {
+    text = later.stored(:unsent, key)
+    if text != before.get(key) { earlier.store(:unsent, key, text) }
+  }
+}
+
+test "a stroke outlasts an evening that ends in another tab at the same moment" {
+  (drawing, playing) = (open_tab("/"), open_tab("/", browser: "other"))
+  draw(drawing, [:c2, :b2])
+  save_over(drawing, playing, () => skip_evening(playing))
+  expect reels(drawing) == [30, 62] and not drawing.is_disabled("Undo")
+}
