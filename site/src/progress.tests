@@ -195,3 +195,30 @@ test "a stroke outlasts an evening that ends in another tab at the same moment" 
   save_over(drawing, playing, () => skip_evening(playing))
   expect reels(drawing) == [30, 62] and not drawing.is_disabled("Undo")
 }
+
+test "a score and a player's changes are both kept, whichever of the two saves lands last" {
+  set_time_limit(120s)
+  (drawing, playing) = (open_tab("/"), open_tab("/", browser: "other"))
+  is_score_last = each(false, true)
+  if is_score_last {
+    change_two_nights(drawing)
+    save_over(drawing, playing, () => skip_evening(playing))
+  } else {
+    skip_evening(playing)
+    save_over(playing, drawing, () => change_two_nights(drawing))
+  }
+
+  tab = if is_score_last { drawing } else { playing }
+  tab.reload()
+  expect reels(tab) == [80, 104]
+  tab.click(css(".day", text: "Mon"))
+  expect reels(tab) == [30, 62]
+  expect tab.texts(css("#best")) == ["Your best is 0 meals with 0 m of cable."]
+}
+
+// This makes each kind of save that a player can: of a night's cables, and of which night it is.
+fn change_two_nights(tab: BrowserTab) {
+  draw(tab, [:c2, :b2])
+  tab.click(css(".day", text: "Tue"))
+  draw(tab, [:d4, :d3])
+}
