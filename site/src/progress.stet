@@ -7,36 +7,57 @@ import ./rules/night { Day, Score }
 
 // A cable's length isn't saved, so that it always comes from the map.
 data SavedCable is Json { from: Post, to: Post, gauge: Gauge }
+data Plans is Json { day: Day = :monday, cables: Map<Day, List<SavedCable>> = Map() }
+
+// The first release saved these. They're only read now, and stand in until there's a newer save.
 data SavedNight is Json { cables: List<SavedCable> = [], best: Score? = none }
 data Saved is Json { day: Day = :monday, nights: Map<Day, SavedNight> = Map() }
 
-// This counts the saves that other tabs have made, and any that came back after a crash.
+fn Saved.to_plans(self) -> Plans {
+  var cables = Map<Day, List<SavedCable>>()
+  for day, kept in @nights { cables[day] = kept.cables }
+  Plans { day: @day, cables }
+}
+
+fn Saved.to_bests(self) -> Map<Day, Score> {
+  var scores = Map<Day, Score>()
+  for day, kept in @nights {
+    if kept.best is some(score) { scores[day] = score }
+  }
+
+  scores
+}
+
+// This counts the plans that other tabs have saved, and any that came back after a crash.
 pub var outside_changes = 0
 
-// The first release saved here. It's only read, and stands in until there's a newer save.
 live first_save = storage.slot("night-market", Saved {}, on.outside_change: @outside_changes += 1)
 
 // Only the :unsent area outlasts a crash of the browser.
-live saved = storage.slot(
-  "night-market",
-  @first_save.value,
+live plans = storage.slot(
+  "night-market-plans",
+  @first_save.value.to_plans(),
   area: :unsent,
   on.outside_change: @outside_changes += 1,
 )
 
-pub fn last_day() -> Day { @saved.value.day }
+// An evening can end in one tab just as the player draws in another. A browser has no lock on a
+// slot, so if the two shared one, either save could erase the other.
+live bests = storage.slot("night-market-bests", @first_save.value.to_bests(), area: :unsent)
 
-pub fn best(day: Day) -> Score? { @saved.value.nights.get(day)?.best }
+pub fn last_day() -> Day { @plans.value.day }
+
+pub fn best(day: Day) -> Score? { @bests.value.get(day) }
 
 pub fn cables(day: Day) -> List<Cable> {
-  kept = @saved.value.nights.get(day) else return []
-  kept.cables.filter_map(cable => Cable {
+  kept = @plans.value.cables.get(day) else return []
+  kept.filter_map(cable => Cable {
     walkway: try walkway_between(cable.from, cable.to),
     gauge: cable.gauge,
   })
 }
 
-pub fn save_day(day: Day) { @saved.change(it => it.day = day) }
+pub fn save_day(day: Day) { @plans.change(it => it.day = day) }
 
 pub fn save_cables(day: Day, laid: [Cable]) {
   kept = laid.map(cable => SavedCable {
@@ -45,12 +66,11 @@ pub fn save_cables(day: Day, laid: [Cable]) {
     gauge: cable.gauge,
   })
 
-  @saved.change(it => it.nights.get_or_insert(day, SavedNight {}).cables = kept)
+  @plans.change(it => it.cables[day] = kept)
 }
 
 pub fn save_score(day: Day, score: Score) {
-  @saved.change(it => {
-    edit kept = it.nights.get_or_insert(day, SavedNight {})
-    if kept.best.map(earlier => score.beats(earlier)) else true { kept.best = score }
+  @bests.change(it => {
+    if it.get(day).map(earlier => score.beats(earlier)) else true { it[day] = score }
   })
 }

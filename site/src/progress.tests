@@ -64,9 +64,9 @@ test "an undo and a redo are saved too" {
 
 test "a night's lanterns aren't changed by looking at another night" {
   tab = open_tab("/")
-  monday = `["monday",{"best":{"meals":300,"meters":89}}]`
-  tuesday = `["tuesday",{"best":{"meals":510,"meters":169}}]`
-  tab.store(:unsent, "night-market", `{"nights":[` + "{monday},{tuesday}" + "]}")
+  monday = `["monday",{"meals":300,"meters":89}]`
+  tuesday = `["tuesday",{"meals":510,"meters":169}]`
+  tab.store(:unsent, "night-market-bests", "[{monday},{tuesday}]")
   expect tab.count(css(".week .lit")) == 5 and tab.count(css(".goals .met")) == 2
   tab.click(css(".day", text: "Tue"))
   expect tab.count(css(".week .lit")) == 5 and tab.count(css(".goals .met")) == 3
@@ -109,10 +109,17 @@ test "two tabs on different nights keep each other's work, and their own undo" {
 }
 
 test "the game can be played and saved after its save was damaged" {
-  tab = open_with(each(TabStorageArea.local, :unsent), "night-market", `{"nights":[["monday",{"cab`)
+  (area, key) = each(
+    (TabStorageArea.local, "night-market"),
+    (:unsent, "night-market-plans"),
+    (:unsent, "night-market-bests"),
+  )
+  tab = open_with(area, key, `{"nights":[["monday",{"cab`)
   draw(tab, [:c2, :b2])
+  skip_evening(tab)
   tab.reload()
   expect reels(tab) == [30, 62]
+  expect tab.texts(css("#best")) == ["Your best is 120 meals with 18 m of cable."]
 }
 
 test "with no room to save, each night keeps its cables while the page is open" {
@@ -128,8 +135,8 @@ test "saved cables that loop, cross a lawn or overrun a reel are left out" {
   thin =
     [("c4", "c5"), ("c5", "d4"), ("d4", "c4"), ("a1", "d7")].map(ends => saved_cable(ends, "thin"))
   thick = [("a1", "a2"), ("a2", "a3"), ("a3", "a4")].map(ends => saved_cable(ends, "thick"))
-  text = `{"nights":[["monday",{"cables":[` + (thin + thick).join(",") + "]}]]}"
-  tab = open_with(:unsent, "night-market", text)
+  text = `{"cables":[["monday",[` + (thin + thick).join(",") + "]]]}"
+  tab = open_with(:unsent, "night-market-plans", text)
   expect reels(tab) == [2, 49]
 }
 
