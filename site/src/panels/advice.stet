@@ -61,6 +61,11 @@ fn next_step() -> Text {
     return "Every stall is closed now. Slide the clock back to see the lamps."
   }
 
+  // The lamps show the stroke that's being made, and opening the market would drop it.
+  if hand.preview.wires.cables != game.laid.wires.cables {
+    return "Every open stall would be bright. Finish the stroke to lay it."
+  }
+
   "Every open stall is bright. Slide the clock to check other hours, or open the market."
 }
 
