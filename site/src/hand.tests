@@ -90,6 +90,17 @@ test "leaving the window drops a stroke" {
   expect reels(tab) == [30, 80]
 }
 
+test "a finger can draw after the mouse was let go in another window" {
+  tab = open_tab("/")
+  hold(tab, [:c2, :c3])
+  tab.hide()
+  tab.show()
+  tab.finger_down(css("#map"), 194.0, 388.0)
+  tab.finger_move(css("#map"), 190.0, 212.0)
+  tab.finger_up()
+  expect reels(tab) == [30, 62]
+}
+
 test "a second finger doesn't disturb a stroke" {
   tab = open_tab("/")
   tab.finger_down(css("#map"), 194.0, 388.0)
