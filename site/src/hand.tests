@@ -101,6 +101,35 @@ test "a finger can draw after the mouse was let go in another window" {
   expect reels(tab) == [30, 62]
 }
 
+type Device = mouse | finger | keyboard
+
+test "any other device can draw after the window was left in the middle of a stroke" {
+  set_time_limit(120s)
+  (first, second) = (each(Device.all), each(Device.all))
+
+  // A mouse can't be pressed twice with no release between.
+  if first == :mouse and second == :mouse { return }
+  tab = open_tab("/")
+  match first {
+    :mouse => hold(tab, [:c2, :c3])
+    :finger => tab.finger_down(css("#map"), 265.0, 398.0)
+    :keyboard => tab.press_in(css("#map"), "enter")
+  }
+
+  tab.hide()
+  tab.show()
+  match second {
+    :mouse => draw(tab, [:c2, :b2])
+    :finger => {
+      tab.finger_down(css("#map"), 192.0, 300.0, finger: 2)
+      tab.finger_up(finger: 2)
+    }
+    :keyboard => for key in ["enter", "up", "enter"] { tab.press_in(css("#map"), key) }
+  }
+
+  expect reels(tab) == [30, 62] and tab.count(css(".stroke")) == 0
+}
+
 test "a second finger doesn't disturb a stroke" {
   tab = open_tab("/")
   tab.finger_down(css("#map"), 194.0, 388.0)
