@@ -25,14 +25,6 @@ task let_go_on_change {
   cancel()
 }
 
-// A release that happens in another window is never reported.
-task let_go_on_blur {
-  loop {
-    await Window.wait_for(["blur"])
-    cancel()
-  }
-}
-
 pub fn pick_up(chosen: Tool) {
   @tool = chosen
   @last_refusal = none

@@ -20,6 +20,15 @@ task forget_cursor {
   @cursor = none
 }
 
+// A release that happens in another window is never reported.
+task let_go_on_blur {
+  loop {
+    await Window.wait_for(["blur"])
+    @drawing_pointer = none
+    hand.cancel()
+  }
+}
+
 fn target_of(event: PointerEvent) -> Target { hand.target_at(layout.point_under(event)) }
 
 fn press(event: PointerEvent) {
