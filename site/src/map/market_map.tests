@@ -1,0 +1,17 @@
+import test_tabs { BrowserTab, css, open_tab, wait }
+
+with test_tabs
+
+// The whole of the cursor is between the top of the window and the dock.
+fn is_cursor_in_view(tab: BrowserTab) -> Bool {
+  ring = tab.bounding_box(css(".cursor"))
+  ring.y >= 0.0 and ring.y + ring.height <= tab.bounding_box(css(".dock")).y
+}
+
+test "in a short window, the cursor can be seen by the fort" {
+  tab = open_tab("/")
+  tab.resize(1024, 600)
+  wait(100ms)
+  tab.press_in(css("#map"), "down")
+  expect is_cursor_in_view(tab)
+}
