@@ -15,3 +15,19 @@ test "in a short window, the cursor can be seen by the fort" {
   tab.press_in(css("#map"), "down")
   expect is_cursor_in_view(tab)
 }
+
+test "the cursor stays in view from end to end of the map, whatever the window's shape" {
+  set_time_limit(120s)
+  tab = open_tab("/")
+  (width, height) = each((1024, 600), (683, 384), (640, 400), (390, 700), (1366, 500))
+  tab.resize(width, height)
+  wait(100ms)
+  tab.press_in(css("#map"), "enter")
+  expect is_cursor_in_view(tab)
+  for key in ["down", "up"] {
+    for _ in 0..8 {
+      tab.press(key)
+      expect is_cursor_in_view(tab)
+    }
+  }
+}
