@@ -14,3 +14,6 @@ svg:focus-visible { outline: 2px solid var(--haze); outline-offset: -2px }
 
 .cursor { display: none; fill: none; stroke: #fff; stroke-width: 4 }
 svg:focus .cursor { display: inline }
+
+/* The lower margin clears the dock, which covers the foot of the window. */
+.cursor { scroll-margin-block: 3rem 11rem }

@@ -54,16 +54,22 @@ fn lift(event: PointerEvent, is_interrupted: Bool = false) {
   if is_interrupted { hand.cancel() } else { hand.release() }
 }
 
+// The map can be taller than the window, and it keeps the arrow keys from scrolling.
+fn put_cursor(post: Post) {
+  @cursor = post
+  Window.scroll_into_view("cursor")
+}
+
 fn move_cursor(x: F64, y: F64) {
   direction = layout.on_screen(Point { x, y })
   post = post_toward(game.tonight.open_posts(), @cursor else game.tonight.generator, direction)
-  @cursor = post
+  put_cursor(post)
   hand.move(:post(post))
 }
 
 fn click_cursor() {
   post = @cursor else game.tonight.generator
-  @cursor = post
+  put_cursor(post)
   hand.press(:post(post))
   hand.release()
 }
@@ -88,7 +94,9 @@ pub view MarketMap() {
   >
     <g transform={layout.transform}>
       <Scene/>
-      if @cursor is some(post) { <circle class="cursor" cx={post.x} cy={post.y} r="33"/> }
+      if @cursor is some(post) {
+        <circle id="cursor" class="cursor" cx={post.x} cy={post.y} r="33"/>
+      }
     </g>
   </svg>
 }
