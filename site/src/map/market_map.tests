@@ -31,3 +31,9 @@ test "the cursor stays in view from end to end of the map, whatever the window's
     }
   }
 }
+
+test "the keyboard can find out how long a cable is, and how much light it takes" {
+  tab = open_tab("/")
+  for key in ["enter", "up", "enter"] { tab.press_in(css("#map"), key) }
+  expect tab.texts(css(".cost text")) == ["18 m", "−7.2%"]
+}
