@@ -101,3 +101,27 @@ test "a lamp's pool of light grows as it brightens" {
   draw(tab, [:c2, :c3, :west])
   expect tab.attribute(glow, "r")?.to_float()?.round() == 147.0
 }
+
+test "each tooltip takes the focus, or is on a cable whose figures the cursor shows" {
+  tab = open_tab("/")
+  wire_monday_well(tab)
+  expect tab.texts(css("[data-tip]:not(button, [tabindex='0'])")) == tab.texts(css(".load"))
+
+  // This goes from the generator to Juma, and so passes an end of all six cables.
+  tab.press_in(css("#map"), "up")
+  seen = ["down", "right", "right", "up", "up"].map(key => {
+    tab.press(key)
+    tab.texts(css(".cost text")).join(" ")
+  })
+
+  expect seen == [
+    "14 m −2.8% 18 m −7.2%",
+    "14 m −2.8% 14 m −2.5% 17 m −1.4%",
+    "",
+    "14 m −2.5% 12 m −8.6%",
+    "12 m −8.6% 13 m −9.4%",
+  ]
+
+  tab.press("tab")
+  expect tab.texts(css(".cost text")) == []
+}
