@@ -6,6 +6,8 @@
 .dead .core { opacity: 0.55; stroke-dasharray: 5 14 }
 .tag { fill: var(--night); stroke: var(--gauge); stroke-width: 1.2 }
 .load { fill: var(--cream); font-size: 13px }
+.cost rect { fill: var(--cream) }
+.cost text { fill: var(--night); font-size: 13px }
 
 .stroke { color: #fff; fill: none; stroke: currentColor }
 .stroke.refused { color: #ff3450 }

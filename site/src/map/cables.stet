@@ -16,18 +16,37 @@ pub view Cables(wires: Network) {
   }
 }
 
+fn percent_lost(wires: Network, stalls: [Stall], tick: Tick, index: Int) -> Text {
+  "{(F64(power.loss(wires, stalls, tick, index)) / F64(power.one_percent)).to_fixed(1)}%"
+}
+
 pub view Loads(wires: Network, stalls: [Stall], tick: Tick) {
   for i, cable in wires.cables key i {
     watts = power.load(wires, stalls, tick, i)
     if watts == 0 { continue }
-    lost = F64(power.loss(wires, stalls, tick, i)) / F64(power.one_percent)
+    lost = percent_lost(wires, stalls, tick, i)
     <At point={cable.walkway.middle()}>
       <g
         class={cable.gauge.name}
-        data-tip="These {cable.walkway.meters} m take {lost.to_fixed(1)}% from each lamp beyond them."
+        data-tip="These {cable.walkway.meters} m take {lost} from each lamp beyond them."
       >
         <rect class="tag" x="-26" y="-10" width="52" height="20" rx="10"/>
         <text class="load" y="4.5">{words.kilowatts(watts)}</text>
+      </g>
+    </At>
+  }
+}
+
+// What the loads' tooltips say, for the cables that meet at the keyboard's post.
+pub view Costs(wires: Network, stalls: [Stall], tick: Tick, post: Post) {
+  for i, cable in wires.cables key i {
+    if cable.walkway.other_end(post) is none or power.load(wires, stalls, tick, i) == 0 { continue }
+    <At point={cable.walkway.middle()}>
+      <g class="cost">
+        <rect x="-26" y="-29" width="52" height="18" rx="9"/>
+        <text y="-15.5">"{cable.walkway.meters} m"</text>
+        <rect x="-26" y="11" width="52" height="18" rx="9"/>
+        <text y="24.5">"−{percent_lost(wires, stalls, tick, i)}"</text>
       </g>
     </At>
   }

@@ -12,8 +12,8 @@ svg {
 svg:focus { outline: none }
 svg:focus-visible { outline: 2px solid var(--haze); outline-offset: -2px }
 
-.cursor { display: none; fill: none; stroke: #fff; stroke-width: 4 }
-svg:focus .cursor { display: inline }
+.keyboard { visibility: hidden; pointer-events: none }
+svg:focus .keyboard { visibility: visible }
 
 /* The lower margin clears the dock, which covers the foot of the window. */
-.cursor { scroll-margin-block: 3rem 11rem }
+.cursor { fill: none; stroke: #fff; stroke-width: 4; scroll-margin-block: 3rem 11rem }

@@ -5,6 +5,7 @@ import ../hand
 import ../rules/gardens { Post }
 import ../rules/geometry { Point }
 import ../rules/gesture { Target, post_toward }
+import ./cables { Costs }
 import ./layout
 import ./scene { Scene }
 
@@ -95,7 +96,15 @@ pub view MarketMap() {
     <g transform={layout.transform}>
       <Scene/>
       if @cursor is some(post) {
-        <circle id="cursor" class="cursor" cx={post.x} cy={post.y} r="33"/>
+        <g class="keyboard">
+          <circle id="cursor" class="cursor" cx={post.x} cy={post.y} r="33"/>
+          <Costs
+            wires={hand.preview.wires}
+            stalls={game.tonight.market.stalls}
+            tick={game.tick}
+            post={post}
+          />
+        </g>
       }
     </g>
   </svg>

@@ -46,7 +46,10 @@ view Instructions(on.close) {
       "Click a cable with the other reel to swap it, or wind it in to get it back."
     </p>
     <div class="keyboard wide-only">
-      <p>"On the map, the arrow keys move between posts, and Enter marks each end of a stroke."</p>
+      <p>
+        "On the map, the arrow keys move between posts, and Enter marks each end of a stroke. "
+        "The cables at your post show their length, and how much light they take."
+      </p>
       <shortcuts.Sheet commands={keys.commands}/>
     </div>
     <footer><button class="primary" on.click={on.close()}>"Got it"</button></footer>

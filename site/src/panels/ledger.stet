@@ -31,7 +31,7 @@ pub view Ledger() {
   <data_table.Table table={@table} label="Stalls" cards={false} class="ledger">
     view cell(row, field) {
       match field {
-        "name" => <span class="cook" data-tip={row.dish.label}>
+        "name" => <span class="cook" tabindex="0" data-tip={row.dish.label}>
           <Icon name={icon_of(row.dish)} style.color={color_of(row.dish)}/>{row.name}
         </span>
         "watts" => "{words.kilowatts(row.watts)}"

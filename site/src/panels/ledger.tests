@@ -1,4 +1,4 @@
-import test_tabs { css, open_tab, wait }
+import test_tabs { css, open_tab, role, wait }
 import ../helpers { skip_evening, wire_monday_badly }
 
 with test_tabs
@@ -24,4 +24,11 @@ test "the last evening stays in the ledger until the plan changes" {
   expect tab.attribute(css("tbody tr:nth-child(1) .now"), "d") == "M12 -2v4"
   tab.click("Undo")
   expect tab.texts(css("tbody tr"))[0] == "Asha 1.0 kW 0/120"
+}
+
+test "a stall's dish is named when its row has the focus" {
+  tab = open_tab("/")
+  tab.press_in(role(:button, "Meals"), "tab")
+  wait(1s)
+  expect tab.texts(role(:tooltip)) == ["Zanzibar pizza"]
 }
