@@ -205,3 +205,15 @@ pub proof fn loses_only_in_trouble(market: Market, wires: Network, diary: Diary)
 
   trades_or_has_trouble(market, wires, diary, midnight)
 }
+
+// Each meal that the night offers is either sold or lost, so no evening sells more than those.
+pub proof fn accounts_for_every_meal(market: Market, wires: Network, diaries: [Diary]) {
+  require market.are_diaries(wires, diaries)
+  claim meals_sold(diaries, midnight) + diaries.sum(diary => diary.meals_lost())
+    == market.most_meals()
+  claim meals_sold(diaries, midnight) <= market.most_meals()
+
+  prove every diary in diaries { diary.meals_lost() >= 0 } by {
+    loses_only_in_trouble(market, wires, diary)
+  }
+}

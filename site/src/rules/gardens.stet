@@ -86,6 +86,11 @@ pub fn Walkway.distance_to(self, point: Point) -> F64 {
 
 // Where the walkway leads from `post`, if that's one of its ends.
 pub fn Walkway.other_end(self, post: Post) -> Post? {
+  // walks.stet says what a walk is with this, so a step that it missed would escape those proofs.
+  claim every next: Post {
+    (result == next) == ((post, next) == (@from, @to) or (next, post) == (@from, @to))
+  }
+
   if post == @from { @to } else if post == @to { @from } else { none }
 }
 

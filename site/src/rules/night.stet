@@ -40,7 +40,13 @@ pub fn Night.is_open(self, walkway: Walkway) -> Bool {
   not (@closure is some(closure) and closure.walkways.has(walkway))
 }
 
-pub fn Night.open_walkways(self) -> List<Walkway> { walkways.filter(walkway => @is_open(walkway)) }
+pub fn Night.open_walkways(self) -> List<Walkway> {
+  claim every walkway: Walkway {
+    result.has(walkway) == (walkways.has(walkway) and @is_open(walkway))
+  }
+
+  walkways.filter(walkway => @is_open(walkway))
+}
 
 pub fn Night.open_posts(self) -> List<Post> {
   open = @open_walkways()
@@ -122,4 +128,10 @@ pub fn Night.lanterns(self, score: Score) -> Int {
 pub proof fn keeps_every_lantern(tonight: Night, goal: Goal, earlier: Score, later: Score) {
   require later.beats(earlier) and later.meals <= tonight.market.most_meals()
   claim if tonight.earns(goal, earlier) { tonight.earns(goal, later) }
+}
+
+// An evening that lights a new lantern is always kept as the best.
+pub proof fn keeps_a_new_lantern(tonight: Night, goal: Goal, earlier: Score, later: Score) {
+  require earlier.meals <= tonight.market.most_meals()
+  claim if tonight.earns(goal, later) and not tonight.earns(goal, earlier) { later.beats(earlier) }
 }
