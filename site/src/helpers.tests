@@ -45,7 +45,23 @@ pub fn wire_monday_well(tab: BrowserTab) {
   draw(tab, [:b2, :c2, :c3, :d3])
 }
 
+// This is the fundi's plan for Monday, with 25 m of thick cable and 63 m of thin.
+pub fn wire_monday_like_the_fundi(tab: BrowserTab) {
+  tab.click("Thin cable")
+  draw(tab, [:c2, :b2])
+  draw(tab, [:c2, :c3, :west])
+  draw(tab, [:c3, :d3])
+  tab.click("Thick cable")
+  draw(tab, [:west, :b4, :b5])
+}
+
 pub fn skip_evening(tab: BrowserTab) {
   tab.click("Open the market")
   tab.click("Skip to midnight")
+}
+
+// Plays a whole evening, and goes back to the cables.
+pub fn play_out(tab: BrowserTab) {
+  skip_evening(tab)
+  tab.click("Back to the cables")
 }

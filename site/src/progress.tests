@@ -1,5 +1,7 @@
 import test_tabs { BrowserTab, TabStorageArea, css, open_tab, wait }
-import ./helpers { draw, reels, skip_evening, wire_monday_well }
+import ./helpers {
+  draw, play_out, reels, skip_evening, wire_monday_like_the_fundi, wire_monday_well,
+}
 
 with test_tabs
 
@@ -228,4 +230,29 @@ fn change_two_nights(tab: BrowserTab) {
   draw(tab, [:c2, :b2])
   tab.click(css(".day", text: "Tue"))
   draw(tab, [:d4, :d3])
+}
+
+const lay_best = "Lay my best plan"
+
+test "a winning plan that was wound in comes back, as one step that's saved" {
+  set_time_limit(120s)
+  tab = open_tab("/")
+  wire_monday_like_the_fundi(tab)
+  play_out(tab)
+  tab.click("Wind in everything")
+  tab.click(css(".day", text: "Tue"))
+  expect not tab.is_visible(lay_best)
+  tab.reload()
+  tab.click(css(".day", text: "Mon"))
+  expect tab.texts(css("#best")) == ["Your best is 300 meals with 88 m of cable."]
+
+  tab.click(lay_best)
+  expect reels(tab) == [5, 17]
+  tab.press("ctrl+z")
+  expect reels(tab) == [30, 80] and tab.count(css(".cable")) == 0 and tab.is_disabled("Undo")
+  tab.click("Redo")
+  tab.reload()
+  expect reels(tab) == [5, 17]
+  skip_evening(tab)
+  expect tab.texts(css(".takings .figure")) == ["300", "88 m"]
 }
