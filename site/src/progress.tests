@@ -256,3 +256,88 @@ test "a winning plan that was wound in comes back, as one step that's saved" {
   skip_evening(tab)
   expect tab.texts(css(".takings .figure")) == ["300", "88 m"]
 }
+
+// Some plans for Monday, with what they sell and what they take from each reel. Two pairs of them
+// tie.
+table Layout    | meals: Int | thick: Int | thin: Int {
+  bare          | 0          | 0          | 0
+  thin_to_asha  | 120        | 0          | 18
+  thick_to_asha | 120        | 18         | 0
+  wasteful      | 120        | 0          | 32
+  thick_at_juma | 300        | 25         | 63
+  thick_trunk   | 300        | 28         | 60
+}
+
+fn Layout.meters(self) -> Int { @thick + @thin }
+
+fn Layout.reels_left(self) -> List<Int> { [30 - @thick, 80 - @thin] }
+
+// The walkways with thick cable, and those with thin.
+table walkways_of(layout: Layout) -> (Str, Str) {
+  :bare          => ("", "")
+  :thin_to_asha  => ("", "c2-b2")
+  :thick_to_asha => ("c2-b2", "")
+  :wasteful      => ("", "c2-b2 a7-a8")
+  :thick_at_juma => ("west-b4 b4-b5", "c2-b2 c2-c3 c3-west c3-d3")
+  :thick_trunk   => ("c2-c3 c3-west", "c2-b2 c3-d3 west-b4 b4-b5")
+}
+
+// This lays the cables as another tab would, which is far quicker than drawing them.
+fn put_on_ground(tab: BrowserTab, layout: Layout) {
+  (thick, thin) = walkways_of(layout)
+  var kept = List<Text>()
+  for (names, gauge) in [(thick, "thick"), (thin, "thin")] {
+    for name in names.words() {
+      (from, some(to)) = name.cut('-') else panic("a walkway has two ends")
+      kept.push(saved_cable((from, to), gauge))
+    }
+  }
+
+  tab.store(:unsent, "night-market-plans", `{"cables":[["monday",[` + kept.join(",") + "]]]}")
+}
+
+type Ending = midnight | stopped | left_for_tuesday | reloaded
+type Evenings = List<(Layout, Ending)> where it.size <= 5
+
+fn play_until(tab: BrowserTab, ending: Ending) {
+  tab.click("Open the market")
+  match ending {
+    :midnight => for label in ["Skip to midnight", "Back to the cables"] { tab.click(label) }
+    :stopped => tab.click("Stop")
+    :left_for_tuesday => for day in ["Tue", "Mon"] { tab.click(css(".day", text: day)) }
+    :reloaded => tab.reload()
+  }
+}
+
+test "after any evenings, the plan on offer is the first that earned the best score" (
+  older_best: Layout?,
+  evenings: Evenings,
+) {
+  set_time_limit(120s)
+  tab = open_tab("/")
+  if older_best is some(layout) {
+    text = json.fill(`[["monday", {"meals": ?, "meters": ?}]]`, layout.meals, layout.meters())
+    tab.store(:unsent, "night-market-bests", text)
+  }
+
+  var finished = List<Layout>()
+  for (layout, ending) in evenings {
+    put_on_ground(tab, layout)
+    play_until(tab, ending)
+    if ending == :midnight { finished.push(layout) }
+  }
+
+  scored = if older_best is some(layout) { finished + [layout] } else { finished }
+  top = scored.max_by(layout => (layout.meals, -layout.meters()))
+  expect tab.texts(css("#best")).first()
+    == top.map(layout => "Your best is {layout.meals} meals with {layout.meters()} m of cable.")
+
+  first =
+    finished.first_where(layout => layout.meals == top?.meals and layout.meters() == top?.meters())
+  expect tab.is_visible(lay_best) == (first is not none)
+  winner = first else return
+  if evenings.last()?.0 == winner { expect tab.is_disabled(lay_best) } else { tab.click(lay_best) }
+  expect reels(tab) == winner.reels_left()
+  skip_evening(tab)
+  expect tab.texts(css(".takings .figure")) == ["{winner.meals}", "{winner.meters()} m"]
+}
