@@ -30,6 +30,8 @@ h2 { margin: 0; font: 1.6rem/1.2 var(--font-heading) }
 hgroup p { margin: 0.25rem 0 0; color: var(--haze); font-size: 0.875rem }
 
 aside { grid-area: aside; display: grid; align-content: start; gap: 0.6rem; padding-bottom: 0.5rem }
+.best { display: flex; align-items: center; gap: 0.75rem }
+.best button { flex: none }
 #best { margin: 0; color: var(--haze); font-size: 0.8rem }
 
 .board { grid-area: board; margin: 0; padding: 0 }

@@ -11,7 +11,6 @@ import ./panels/seafront { Seafront }
 import ./panels/timeline { Timeline }
 import ./panels/toolbar { Toolbar }
 import ./panels/week_tabs { WeekTabs }
-import ./progress
 
 view Page() {
   <main on.keydown={keys.press(event)}>
@@ -35,9 +34,16 @@ view Page() {
       <p>{game.tonight.story}</p>
     </hgroup>
     <aside>
-      <Goals score={progress.best(game.day)}/>
-      if progress.best(game.day) is some(best) {
-        <p id="best">"Your best is {best.meals} meals with {best.meters} m of cable."</p>
+      <Goals score={game.best?.score}/>
+      if game.best is some(best) {
+        <div class="best">
+          <p id="best">"Your best is {best.score.meals} meals with {best.score.meters} m of cable."</p>
+          if best.cables is not none {
+            <button class="small" disabled={not game.can_lay_best} on.click={game.lay_best_plan()}>
+              "Lay my best plan"
+            </button>
+          }
+        </div>
       }
       <Ledger/>
       <Help/>

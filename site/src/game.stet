@@ -27,6 +27,9 @@ pub live tonight = night_of(@day)
 pub live can_undo = @phase == :planning and @history.can_undo()
 pub live can_redo = @phase == :planning and @history.can_redo()
 
+pub live best = progress.best(@day)
+pub live can_lay_best = @phase == :planning and @best?.cables is some(cables) and not @laid.holds_just(cables)
+
 // How much of the diaries the player has seen.
 pub live played_to: Tick = if @phase == :playing { @tick } else { midnight }
 
@@ -84,6 +87,10 @@ pub fn adopt(take next: Plan) {
 
 pub fn wind_in_everything() { adopt(@tonight.plan_with([])) }
 
+pub fn lay_best_plan() {
+  if @best?.cables is some(cables) { adopt(@tonight.plan_with(cables)) }
+}
+
 pub fn step_back() {
   if @can_undo and @history.undo(edit @laid) { plan_changed() }
 }
@@ -114,7 +121,7 @@ pub fn diary_of(stall: Stall) -> Diary? { @diaries.first_where(diary => diary.st
 pub fn close_market() {
   @tick = midnight
   @phase = :over
-  progress.save_score(@day, @score)
+  progress.save_evening(@day, @score, @laid.wires.cables)
 }
 
 // After a whole evening, the clock goes back to the first moment that something went wrong.

@@ -1,6 +1,7 @@
-// What the browser remembers: the last night played, and each night's cables and best score.
+// What the browser remembers: the last night played, and each night's cables and its best.
 import json { Json }
 import storage
+import ./rules/best { Best, best_after }
 import ./rules/gardens { Post, walkway_between }
 import ./rules/network { Cable, Gauge }
 import ./rules/night { Day, Score }
@@ -8,6 +9,39 @@ import ./rules/night { Day, Score }
 // A cable's length isn't saved, so that it always comes from the map.
 data SavedCable is Json { from: Post, to: Post, gauge: Gauge }
 data Plans is Json { day: Day = :monday, cables: Map<Day, List<SavedCable>> = Map() }
+
+// A score and its cables are one record, so that neither can be saved without the other.
+data SavedBest is Json { meals: u16, meters: u16, cables: List<SavedCable>? = none }
+
+fn to_saved(laid: [Cable]) -> List<SavedCable> {
+  laid.map(cable => SavedCable {
+    from: cable.walkway.from,
+    to: cable.walkway.to,
+    gauge: cable.gauge,
+  })
+}
+
+fn to_cables(kept: [SavedCable]) -> List<Cable> {
+  kept.filter_map(cable => Cable {
+    walkway: try walkway_between(cable.from, cable.to),
+    gauge: cable.gauge,
+  })
+}
+
+fn SavedBest.new(best: Best) -> SavedBest {
+  SavedBest {
+    meals: best.score.meals,
+    meters: best.score.meters,
+    cables: best.cables.map(laid => to_saved(laid)),
+  }
+}
+
+fn SavedBest.to_best(self) -> Best {
+  Best {
+    score: Score { meals: @meals, meters: @meters },
+    cables: @cables.map(kept => to_cables(kept)),
+  }
+}
 
 // The first release saved these. They're only read now, and stand in until there's a newer save.
 data SavedNight is Json { cables: List<SavedCable> = [], best: Score? = none }
@@ -19,10 +53,10 @@ fn Saved.to_plans(self) -> Plans {
   Plans { day: @day, cables }
 }
 
-fn Saved.to_bests(self) -> Map<Day, Score> {
-  var scores = Map<Day, Score>()
+fn Saved.to_bests(self) -> Map<Day, SavedBest> {
+  var scores = Map<Day, SavedBest>()
   for day, kept in @nights {
-    if kept.best is some(score) { scores[day] = score }
+    if kept.best is some(score) { scores[day] = SavedBest(Best { score, cables: none }) }
   }
 
   scores
@@ -47,30 +81,17 @@ live bests = storage.slot("night-market-bests", @first_save.value.to_bests(), ar
 
 pub fn last_day() -> Day { @plans.value.day }
 
-pub fn best(day: Day) -> Score? { @bests.value.get(day) }
+pub fn best(day: Day) -> Best? { @bests.value.get(day)?.to_best() }
 
-pub fn cables(day: Day) -> List<Cable> {
-  kept = @plans.value.cables.get(day) else return []
-  kept.filter_map(cable => Cable {
-    walkway: try walkway_between(cable.from, cable.to),
-    gauge: cable.gauge,
-  })
-}
+pub fn cables(day: Day) -> List<Cable> { to_cables(@plans.value.cables.get(day) else return []) }
 
 pub fn save_day(day: Day) { @plans.change(it => it.day = day) }
 
 pub fn save_cables(day: Day, laid: [Cable]) {
-  kept = laid.map(cable => SavedCable {
-    from: cable.walkway.from,
-    to: cable.walkway.to,
-    gauge: cable.gauge,
-  })
-
+  kept = to_saved(laid)
   @plans.change(it => it.cables[day] = kept)
 }
 
-pub fn save_score(day: Day, score: Score) {
-  @bests.change(it => {
-    if it.get(day).map(earlier => score.beats(earlier)) else true { it[day] = score }
-  })
+pub fn save_evening(day: Day, score: Score, laid: List<Cable>) {
+  @bests.change(it => it[day] = SavedBest(best_after(it.get(day)?.to_best(), score, laid)))
 }

@@ -257,6 +257,84 @@ test "a winning plan that was wound in comes back, as one step that's saved" {
   expect tab.texts(css(".takings .figure")) == ["300", "88 m"]
 }
 
+test "a worse evening leaves the best plan as it was" {
+  tab = open_tab("/")
+  wire_monday_like_the_fundi(tab)
+  play_out(tab)
+  expect tab.is_disabled(lay_best)
+  tab.click("Wind in everything")
+  tab.click("Thin cable")
+  draw(tab, [:c2, :b2])
+  skip_evening(tab)
+  expect tab.texts(css(".takings .figure")) == ["120", "18 m"]
+  tab.click("Back to the cables")
+  tab.click(lay_best)
+  expect reels(tab) == [5, 17] and reels(open_tab("/")) == [5, 17]
+}
+
+test "neither a tie nor a stopped evening replaces the best plan" {
+  set_time_limit(120s)
+  tab = open_tab("/")
+  for reel in ["Thin cable", "Thick cable"] {
+    tab.click(reel)
+    draw(tab, [:c2, :b2])
+    play_out(tab)
+  }
+
+  tab.click(lay_best)
+  expect reels(tab) == [30, 62]
+
+  wire_monday_like_the_fundi(tab)
+  tab.click("Open the market")
+  wait(17s)
+  expect tab.is_disabled(lay_best)
+  tab.click("Stop")
+  expect tab.texts(css("#best")) == ["Your best is 120 meals with 18 m of cable."]
+  tab.click(lay_best)
+  expect reels(tab) == [30, 62]
+}
+
+test "the best plan can't be laid over the same cables in another order" {
+  tab = open_tab("/")
+  draw(tab, [:b2, :c2, :c3, :d3])
+  play_out(tab)
+  tab.click("Wind in everything")
+  draw(tab, [:d3, :c3, :c2])
+  expect tab.is_enabled(lay_best)
+  draw(tab, [:c2, :b2])
+  expect tab.is_disabled(lay_best)
+}
+
+test "a best from an older save gets its plan from the first evening that equals it" {
+  score = `{"meals":120,"meters":18}`
+  sunday = `{"meals":978,"meters":320}`
+  (area, key, text) = each(
+    (
+      TabStorageArea.unsent,
+      "night-market-bests",
+      `[["monday",` + score + `],["sunday",` + sunday + "]]",
+    ),
+    (
+      TabStorageArea.local,
+      "night-market",
+      `{"nights":[["monday",{"best":` + score + `}],["sunday",{"best":` + sunday + "}]]}",
+    ),
+  )
+  tab = open_with(area, key, text)
+  expect tab.texts(css("#best")) == ["Your best is 120 meals with 18 m of cable."]
+  expect not tab.is_visible(lay_best)
+  play_out(tab)
+  expect not tab.is_visible(lay_best)
+
+  tab.click("Thick cable")
+  draw(tab, [:c2, :b2])
+  play_out(tab)
+  tab.click("Wind in everything")
+  tab.reload()
+  tab.click(lay_best)
+  expect reels(tab) == [12, 80] and tab.count(css(".week .lit")) == 3
+}
+
 // Some plans for Monday, with what they sell and what they take from each reel. Two pairs of them
 // tie.
 table Layout    | meals: Int | thick: Int | thin: Int {
@@ -269,6 +347,8 @@ table Layout    | meals: Int | thick: Int | thin: Int {
 }
 
 fn Layout.meters(self) -> Int { @thick + @thin }
+
+fn Layout.rank(self) -> (Int, Int) { (@meals, -@meters()) }
 
 fn Layout.reels_left(self) -> List<Int> { [30 - @thick, 80 - @thin] }
 
@@ -297,7 +377,14 @@ fn put_on_ground(tab: BrowserTab, layout: Layout) {
 }
 
 type Ending = midnight | stopped | left_for_tuesday | reloaded
-type Evenings = List<(Layout, Ending)> where it.size <= 5
+
+// These get better, tie and get worse, and each way of leaving early leaves a winning evening.
+const evenings: List<(Layout, Ending)> = [
+  (:thick_trunk, :stopped), (:bare, :midnight), (:wasteful, :midnight),
+  (:thick_trunk, :left_for_tuesday), (:thin_to_asha, :midnight), (:thick_to_asha, :midnight),
+  (:thick_trunk, :reloaded), (:wasteful, :midnight), (:thick_at_juma, :midnight),
+  (:thick_trunk, :midnight), (:bare, :midnight),
+]
 
 fn play_until(tab: BrowserTab, ending: Ending) {
   tab.click("Open the market")
@@ -309,35 +396,32 @@ fn play_until(tab: BrowserTab, ending: Ending) {
   }
 }
 
-test "after any evenings, the plan on offer is the first that earned the best score" (
-  older_best: Layout?,
-  evenings: Evenings,
-) {
+test "after each evening, the plan on offer is the first that earned the best score" {
   set_time_limit(120s)
   tab = open_tab("/")
-  if older_best is some(layout) {
-    text = json.fill(`[["monday", {"meals": ?, "meters": ?}]]`, layout.meals, layout.meters())
+  var older_bests = List<Layout>(), finished = List<Layout>()
+  if each<Layout?>(none, :bare, :thin_to_asha, :thick_trunk) is some(older) {
+    text = json.fill(`[["monday", {"meals": ?, "meters": ?}]]`, older.meals, older.meters())
     tab.store(:unsent, "night-market-bests", text)
+    older_bests.push(older)
   }
 
-  var finished = List<Layout>()
   for (layout, ending) in evenings {
     put_on_ground(tab, layout)
     play_until(tab, ending)
     if ending == :midnight { finished.push(layout) }
+
+    top = (older_bests + finished).map(played => played.rank()).max()
+    first = finished.first_where(played => played.rank() == top)
+    expect tab.texts(css("#best")).first()
+      == top.map(rank => "Your best is {rank.0} meals with {-rank.1} m of cable.")
+    expect tab.is_visible(lay_best) == (first is not none)
+
+    winner = first else continue
+    if winner == layout { expect tab.is_disabled(lay_best) } else { tab.click(lay_best) }
+    expect reels(tab) == winner.reels_left()
+    skip_evening(tab)
+    expect tab.texts(css(".takings .figure")) == ["{winner.meals}", "{winner.meters()} m"]
+    tab.click("Back to the cables")
   }
-
-  scored = if older_best is some(layout) { finished + [layout] } else { finished }
-  top = scored.max_by(layout => (layout.meals, -layout.meters()))
-  expect tab.texts(css("#best")).first()
-    == top.map(layout => "Your best is {layout.meals} meals with {layout.meters()} m of cable.")
-
-  first =
-    finished.first_where(layout => layout.meals == top?.meals and layout.meters() == top?.meters())
-  expect tab.is_visible(lay_best) == (first is not none)
-  winner = first else return
-  if evenings.last()?.0 == winner { expect tab.is_disabled(lay_best) } else { tab.click(lay_best) }
-  expect reels(tab) == winner.reels_left()
-  skip_evening(tab)
-  expect tab.texts(css(".takings .figure")) == ["{winner.meals}", "{winner.meters()} m"]
 }

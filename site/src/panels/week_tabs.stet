@@ -16,7 +16,7 @@ pub view WeekTabs() {
   >
     view label(day) {
       <span class="day">{day.label}</span>
-      <Lanterns lit={progress.best(day).map(score => night_of(day).lanterns(score)) else 0}/>
+      <Lanterns lit={progress.best(day).map(best => night_of(day).lanterns(best.score)) else 0}/>
     }
   </Tabs>
 }

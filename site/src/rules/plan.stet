@@ -65,6 +65,13 @@ pub fn Plan.left(self, gauge: Gauge) -> Int {
   @reels.length(gauge) - @used(gauge)
 }
 
+// Whether these are the cables on the ground, in whatever order they were laid.
+pub fn Plan.holds_just(self, cables: [Cable]) -> Bool {
+  claim result == every cable: Cable { @wires.cables.has(cable) == cables.has(cable) }
+
+  cables.all(cable => @wires.cables.has(cable)) and @wires.cables.all(cable => cables.has(cable))
+}
+
 pub type Outcome = accepted(Plan) | refused(Refusal)
 
 // What would come of making this stroke with this tool.
