@@ -177,3 +177,10 @@ test "a click on the audience lays nothing, and a drag across it goes round" {
   draw(tab, [:c4, :c5])
   expect reels(tab) == [110, 139]
 }
+
+test "a click on the corner of a stall's sign ends a stroke at that stall" {
+  tab = open_tab("/")
+  draw(tab, [:c2])
+  click_at(tab, 736.0, 178.0)
+  expect reels(tab) == [30, 27]
+}
