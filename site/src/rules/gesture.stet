@@ -10,6 +10,10 @@ const dragging_post_reach = 52.0
 const walkway_reach = 22.0
 const stall_reach = 62.0
 
+// The corners of a stall's picture stick out of that circle. A square that goes this far each way
+// holds all of the picture, whichever way up the map is.
+const picture_reach = 55.0
+
 pub type Target = post(Post) | stall(Post) | walkway(Walkway) | lawn
 
 fn Target.to_post(self) -> Post? {
@@ -40,7 +44,9 @@ pub fn Gesture.target_at(self, tonight: Night, point: Point) -> Target {
   }
 
   for stall in tonight.market.stalls {
-    if stall.point().distance_to(point) < stall_reach { return :stall(stall.post) }
+    offset = point.minus(stall.point())
+    is_on_picture = max(offset.x.abs(), offset.y.abs()) < picture_reach
+    if is_on_picture or stall.point().distance_to(point) < stall_reach { return :stall(stall.post) }
   }
 
   :lawn

@@ -47,6 +47,15 @@ test "a post that's under the tide can't be pressed" {
   expect Gesture.idle.target_at(night_of(:friday), Post.a4.point()) == :lawn
 }
 
+test "a post or a walkway keeps its reach over a stall's picture, and lawn is left beyond it" {
+  (monday, friday) = (night_of(:monday), night_of(:friday))
+  expect Gesture.idle.target_at(monday, Point { x: 646.0, y: 180.0 }) == :post(:b5)
+  expect Gesture.idle.target_at(friday, Point { x: 360.0, y: 510.0 })
+    == :walkway(walkways_along([:c3, :d3])[0])
+  expect Gesture.idle.target_at(monday, Point { x: 752.0, y: 130.0 }) == :stall(:b5)
+  expect Gesture.idle.target_at(monday, Point { x: 740.0, y: 188.0 }) == :lawn
+}
+
 type Motion = press | move | release
 
 test "a stroke stays on open walkways, wherever the pointer goes" (
