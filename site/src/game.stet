@@ -28,7 +28,9 @@ pub live can_undo = @phase == :planning and @history.can_undo()
 pub live can_redo = @phase == :planning and @history.can_redo()
 
 pub live best = progress.best(@day)
-pub live can_lay_best = @phase == :planning and @best?.cables is some(cables) and not @laid.holds_just(cables)
+
+pub live can_lay_best =
+  @phase == :planning and @best?.cables is some(cables) and not @laid.holds_just(cables)
 
 // How much of the diaries the player has seen.
 pub live played_to: Tick = if @phase == :playing { @tick } else { midnight }

@@ -15,7 +15,7 @@ test "the evening plays out, and ends with the meals sold and the cable used" {
   expect advice(tab) == "Karibu! Juma is serving grilled seafood, and every lamp is bright."
   wait(11s)
   expect tab.texts(css(".takings dd")) == ["300", "of 300", "88 m", "28 m thick, 60 m thin"]
-  expect tab.texts(css("dialog h2")) == ["Hongera! Masterly work"]
+  expect tab.texts(css("dialog h2")) == ["Hongera! You've matched the fundi"]
   expect tab.count(css(".prize .lit")) == 3 and tab.count(css(".complaints li")) == 0
 
   // With no trouble to go back to, the clock goes to the rush.

@@ -11,11 +11,7 @@ fn verdict(tonight: Night, score: Score) -> Text {
     0 => "A dark night"
     1 => "Some went home hungry"
     2 => "Everybody ate"
-    else => if score.meters < tonight.record_meters() {
-      "Hongera! A new record"
-    } else {
-      "Hongera! Masterly work"
-    }
+    else => "Hongera! You've matched the fundi"
   }
 }
 

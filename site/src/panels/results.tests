@@ -1,8 +1,9 @@
 import ../rules/week { night_of }
 
-test "it's a new record only if every meal is sold with less cable than the fundi's" {
+test "the fundi is matched only if every meal is sold with no more cable" {
   monday = night_of(:monday)
-  expect verdict(monday, Score { meals: 300, meters: 87 }) == "Hongera! A new record"
-  expect verdict(monday, Score { meals: 300, meters: 88 }) == "Hongera! Masterly work"
+  expect verdict(monday, Score { meals: 300, meters: each(87, 88) })
+    == "Hongera! You've matched the fundi"
+  expect verdict(monday, Score { meals: 300, meters: 89 }) == "Everybody ate"
   expect verdict(monday, Score { meals: 299, meters: 87 }) == "Some went home hungry"
 }
