@@ -109,6 +109,15 @@ test "no cable is laid during the evening, and a half-made stroke is dropped" {
   expect reels(tab) == [30, 80]
 }
 
+test "Stop and Skip go when the evening ends, whether it was watched or skipped" {
+  tab = open_tab("/")
+  tab.click("Open the market")
+  expect tab.texts(css(".toolbar button")) == ["Stop", "Skip to midnight"]
+  if each(true, false) { tab.click("Skip to midnight") } else { wait(19s) }
+  expect tab.is_visible("Back to the cables")
+  expect tab.count(css(".toolbar button")) == 0
+}
+
 test "an evening that's stopped never reaches midnight" {
   tab = open_tab("/")
   tab.click("Open the market")
