@@ -116,6 +116,10 @@ test "Stop and Skip go when the evening ends, whether it was watched or skipped"
   if each(true, false) { tab.click("Skip to midnight") } else { wait(19s) }
   expect tab.is_visible("Back to the cables")
   expect tab.count(css(".toolbar button")) == 0
+
+  // The button that had the focus has gone, and the keyboard mustn't lose its place.
+  tab.click("Back to the cables")
+  expect tab.is_focused(css(".toolbar"))
 }
 
 test "an evening that's stopped never reaches midnight" {

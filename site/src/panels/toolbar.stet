@@ -44,12 +44,14 @@ view IconButton(label: Str, icon: icons.Drawing, ...button) {
 }
 
 view EveningTools() {
-  <button class="tool" on.click={game.return_to_planning()}>
-    <Icon name={icons.square}/>"Stop"
-  </button>
-  <button class="tool" on.click={game.close_market()}>
-    <Icon name={icons.fast_forward}/>"Skip to midnight"
-  </button>
+  if game.phase == :playing {
+    <button class="tool" on.click={game.return_to_planning()}>
+      <Icon name={icons.square}/>"Stop"
+    </button>
+    <button class="tool" on.click={game.close_market()}>
+      <Icon name={icons.fast_forward}/>"Skip to midnight"
+    </button>
+  }
   <p id="meals" class="end"><b>"{game.score.meals}"</b>" meals sold"</p>
 }
 
