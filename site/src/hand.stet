@@ -1,7 +1,8 @@
 // The player's hand: the tool that it holds, and the stroke that it's making.
 import ./game
 import ./rules/geometry { Point }
-import ./rules/gesture { Gesture, Target }
+import ./rules/gesture { Gesture, Target, obstacle_at }
+import ./rules/night { Obstacle }
 import ./rules/plan { Refusal, Tool }
 
 pub var tool = Tool.reel(:thin)
@@ -9,6 +10,10 @@ var motion = Gesture.idle
 
 // This stays on show after its stroke has gone, so that there's time to read it.
 var last_refusal: Refusal? = none
+
+// What has closed the walkway that the stroke is over. After a press on such a walkway, which
+// starts no stroke, it stays on show as a refusal does.
+pub var obstacle: Obstacle? = none
 
 live open = game.tonight.open_walkways()
 pub live posts = @motion.posts(@open)
@@ -28,17 +33,23 @@ task let_go_on_change {
 pub fn pick_up(chosen: Tool) {
   @tool = chosen
   @last_refusal = none
+  if @motion == :idle { @obstacle = none }
 }
 
-pub fn target_at(point: Point) -> Target { @motion.target_at(game.tonight, point) }
+fn target_at(point: Point) -> Target { @motion.target_at(game.tonight, point) }
 
-pub fn press(target: Target) {
+pub fn press(point: Point) {
   if game.phase != :planning { return }
   @last_refusal = none
-  @motion = @motion.pressed(target)
+  @obstacle = obstacle_at(game.tonight, point)
+  @motion = @motion.pressed(target_at(point))
 }
 
-pub fn move(target: Target) { @motion = @motion.moved(@open, target) }
+pub fn move(point: Point) {
+  if @motion == :idle { return }
+  @obstacle = obstacle_at(game.tonight, point)
+  @motion = @motion.moved(@open, target_at(point))
+}
 
 pub fn release() {
   match @outcome {
@@ -52,4 +63,5 @@ pub fn release() {
 pub fn cancel() {
   @motion = :idle
   @last_refusal = none
+  @obstacle = none
 }

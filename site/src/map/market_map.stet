@@ -4,7 +4,7 @@ import ../game
 import ../hand
 import ../rules/gardens { Post }
 import ../rules/geometry { Point }
-import ../rules/gesture { Target, post_toward }
+import ../rules/gesture { post_toward }
 import ./cables { Costs }
 import ./layout
 import ./scene { Scene }
@@ -30,18 +30,16 @@ task let_go_on_blur {
   }
 }
 
-fn target_of(event: PointerEvent) -> Target { hand.target_at(layout.point_under(event)) }
-
 fn press(event: PointerEvent) {
   if event.button != 0 or is_second_finger(event) { return }
   @drawing_pointer = event.id
   @cursor = none
-  hand.press(target_of(event))
+  hand.press(layout.point_under(event))
 }
 
 fn move(event: PointerEvent) {
   if is_second_finger(event) { return }
-  hand.move(target_of(event))
+  hand.move(layout.point_under(event))
 
   // The map can fill a phone's screen, so a finger that isn't drawing has to scroll the page.
   if event.touch and hand.posts.is_empty() { window.scroll_by(0.0, -event.dy) }
@@ -65,13 +63,13 @@ fn move_cursor(x: F64, y: F64) {
   direction = layout.on_screen(Point { x, y })
   post = post_toward(game.tonight.open_posts(), @cursor else game.tonight.generator, direction)
   put_cursor(post)
-  hand.move(:post(post))
+  hand.move(post.point())
 }
 
 fn click_cursor() {
   post = @cursor else game.tonight.generator
   put_cursor(post)
-  hand.press(:post(post))
+  hand.press(post.point())
   hand.release()
 }
 

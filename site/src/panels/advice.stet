@@ -11,6 +11,8 @@ live advice = if game.phase != :planning {
   commentary()
 } else if hand.refusal is some(refusal) {
   explain(refusal)
+} else if hand.obstacle is some(obstacle) {
+  "The {obstacle.name} has closed that walkway, so cable has to go round."
 } else {
   next_step()
 }

@@ -1,5 +1,5 @@
-import test_tabs { css, open_tab }
-import ../helpers { draw, hold, point_at, wire_monday_well }
+import test_tabs { BrowserTab, css, open_tab }
+import ../helpers { click_at, draw, hold, point_at, reels, wire_monday_well }
 
 with test_tabs
 
@@ -42,4 +42,65 @@ test "a plan is called ready once the stroke that mends it is laid, and not befo
   }
 
   expect helpers.advice(tab).contains("open the market")
+}
+
+const tide = "The tide has closed that walkway, so cable has to go round."
+const audience = "The audience has closed that walkway, so cable has to go round."
+
+fn open_night(day: Str) -> BrowserTab {
+  tab = open_tab("/")
+  tab.click(css(".day", text: day))
+  tab
+}
+
+fn point_at_sea_wall(tab: BrowserTab) { tab.point_at(css("#map"), 561.0, 36.0) }
+
+test "a drag is told of the tide while it's over it, and then lays the detour" {
+  tab = open_night("Fri")
+  hold(tab, [:a6])
+  expect helpers.advice(tab).starts_with("Now drag")
+  point_at_sea_wall(tab)
+  expect helpers.advice(tab) == tide
+  point_at(tab, :a3)
+  expect helpers.advice(tab) != tide
+  tab.pointer_up()
+  expect reels(tab) == [115, 93]
+}
+
+test "a press on the audience lays nothing, and the reason stays until the next press" {
+  tab = open_night("Sat")
+  tab.point_at(css("#map"), 560.0, 406.0)
+  expect helpers.advice(tab) != audience
+  tab.pointer_down()
+  expect helpers.advice(tab) == audience
+  tab.pointer_up()
+  point_at(tab, :a4)
+  expect helpers.advice(tab) == audience and reels(tab) == [110, 175]
+  tab.pointer_down()
+  expect helpers.advice(tab).starts_with("Now drag")
+}
+
+test "a stroke that's made by clicking is told of the tide too, and another night isn't" {
+  tab = open_night("Fri")
+  draw(tab, [:a6])
+  point_at_sea_wall(tab)
+  expect helpers.advice(tab) == tide
+  click_at(tab, 561.0, 36.0)
+  expect helpers.advice(tab) == tide and reels(tab) == [115, 190]
+  tab.click(css(".day", text: "Sun"))
+  expect helpers.advice(tab).starts_with("Drag from the yellow generator")
+}
+
+test "a short reel or a loop comes before the tide" {
+  tab = open_night("Fri")
+  hold(tab, [:a6, :a7, :b7, :b6, :a6])
+  point_at_sea_wall(tab)
+  expect helpers.advice(tab) == "That would close a loop, so it's refused and costs no cable."
+  tab.pointer_up()
+
+  // It's 28 m to Hamisi, and 97 m round the tide from there.
+  tab.click("Thick cable")
+  hold(tab, [:a8, :a6, :a3])
+  point_at_sea_wall(tab)
+  expect helpers.advice(tab) == "The thick reel is 10 m short of that, so none is laid."
 }

@@ -2,7 +2,7 @@
 // two ends, or by clicking a single walkway.
 import ./gardens { Post, Walkway, shortest_route, walkways_along }
 import ./geometry { Point }
-import ./night { Night }
+import ./night { Night, Obstacle }
 
 // How near the pointer has to be. A drag gets more leeway, since people cut corners.
 const post_reach = 36.0
@@ -50,6 +50,15 @@ pub fn Gesture.target_at(self, tonight: Night, point: Point) -> Target {
   }
 
   :lawn
+}
+
+// What has closed the walkway at this point. A drag's extra leeway doesn't count here, since it
+// would cover nearly all of a short walkway.
+pub fn obstacle_at(tonight: Night, point: Point) -> Obstacle? {
+  closure = try tonight.closure
+  if Gesture.idle.target_at(tonight, point) is :post(_) | :walkway(_) { return none }
+  is_on_closure = closure.walkways.any(walkway => walkway.distance_to(point) < walkway_reach)
+  if is_on_closure { closure.obstacle } else { none }
 }
 
 pub fn Gesture.pressed(self, target: Target) -> Gesture {

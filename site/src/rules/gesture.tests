@@ -56,6 +56,26 @@ test "a post or a walkway keeps its reach over a stall's picture, and lawn is le
   expect Gesture.idle.target_at(monday, Point { x: 740.0, y: 188.0 }) == :lawn
 }
 
+test "an obstacle is found along each closed walkway, and on no open walkway or post" {
+  tonight = night_of(each(Day.all))
+  for walkway in walkways {
+    expected = if tonight.is_open(walkway) { none } else { tonight.closure?.obstacle }
+    for share in [0.33, 0.5, 0.67] {
+      expect obstacle_at(tonight, walkway.from.point().toward(walkway.to.point(), share))
+        == expected
+    }
+  }
+
+  expect tonight.open_posts().all(post => obstacle_at(tonight, post.point()) is none)
+}
+
+// The keyboard presses a post by its point.
+test "the point of each open post counts as that post, even in a drag" {
+  tonight = night_of(each(Day.all))
+  gesture = each(Gesture.idle, drag(:post(:a1), [:post(:a2)]))
+  expect tonight.open_posts().all(post => gesture.target_at(tonight, post.point()) == :post(post))
+}
+
 type Motion = press | move | release
 
 test "a stroke stays on open walkways, wherever the pointer goes" (
