@@ -1,4 +1,4 @@
-import test_tabs { BrowserTab, css }
+import test_tabs { BoundingBox, BrowserTab, css }
 import ./rules/gardens { Post }
 
 pub fn point_at(tab: BrowserTab, post: Post) { tab.point_at(css("#map"), post.x, post.y) }
@@ -27,6 +27,11 @@ pub fn reels(tab: BrowserTab) -> List<Int> {
 }
 
 pub fn advice(tab: BrowserTab) -> Text { tab.texts(css("#advice")).join("") }
+
+// This allows for the browser's rounding.
+pub fn encloses(outer: BoundingBox, inner: BoundingBox) -> Bool {
+  inner.x > outer.x - 0.1 and inner.x + inner.width < outer.x + outer.width + 0.1 and inner.y > outer.y - 0.1 and inner.y + inner.height < outer.y + outer.height + 0.1
+}
 
 // This is Monday's network all in thin cable, except for the 18 m to Asha. Juma is too dim in it.
 pub fn wire_monday_badly(tab: BrowserTab) {

@@ -1,6 +1,7 @@
 // Everything on the map, from the ground up.
 import ../game
 import ../hand
+import ../rules/gardens { Walkway }
 import ./cables { Cables, Chalk, Distances, Generator, Loads, Stroke }
 import ./crowd { Crowd }
 import ./ground { Ground }
@@ -11,13 +12,14 @@ pub view Scene() {
   live market = game.tonight.market
   live wires = hand.preview.wires
   live readings = @market.readings(@wires, game.tick)
+  live chalked: List<Walkway> = if game.shows_hint { game.tonight.fundi_cables.map(cable => cable.walkway) } else { [] }
 
   <Ground tonight={game.tonight} tick={game.tick}/>
   <GlowGradient/>
   for now in @readings key now.stall.name { <Glow reading={now}/> }
-  if game.phase == :planning and game.shows_hint { <Chalk cables={game.tonight.fundi_cables}/> }
+  if game.phase == :planning and game.shows_hint { <Chalk route={@chalked}/> }
   if game.phase == :planning {
-    <Distances open={game.tonight.open_walkways()} wires={@wires}/>
+    <Distances open={game.tonight.open_walkways()} wires={@wires} chalked={@chalked}/>
   }
   for now in @readings key now.stall.name { <StallPicture stall={now.stall} status={now.status}/> }
   <Stroke/>

@@ -1,4 +1,5 @@
-import test_tabs { css, open_tab }
+import test_tabs { css, open_tab, wait }
+import ../helpers { encloses }
 
 with test_tabs
 
@@ -17,4 +18,20 @@ test "the fundi chalks a route only for the night that's asked about" {
   expect chalk.split('M').list().size == 7 and chalk.contains("M496 206L624 206")
   tab.click(css(".day", text: "Tue"))
   expect tab.count(css(".chalk")) == 0
+}
+
+test "each chalked walkway's length is on a plate that covers the chalk, either way up" {
+  tab = open_tab("/")
+  tab.resize(each(1366, 390), 844)
+  wait(100ms)
+  tab.click(css(".day", text: "Fri"))
+  expect tab.count(css(".plate")) == 0
+  tab.click("Ask for a hint")
+
+  // Friday's route is 18 walkways, and 278 m. What comes after the chalk is drawn over it.
+  figures = css(".plate + .distance")
+  plates = tab.bounding_boxes(css(".chalk ~ g .plate"))
+  expect plates.size == 18
+  expect tab.texts(figures).filter_map(text => text.cut('m').0.to_int()).sum() == 278
+  for i, box in tab.bounding_boxes(figures) { expect encloses(plates[i], box) }
 }
