@@ -47,3 +47,14 @@ aside { grid-area: aside; display: grid; align-content: start; gap: 0.6rem; padd
 @media (max-width: 1050px) {
   main { grid-template: "header" "story" "board" "aside" / minmax(0, 1fr); padding-inline: 0.5rem }
 }
+
+/* On a phone the map comes first. The seafront and the story go below it. */
+@media (max-width: 640px) {
+  main { grid-template-areas: "header" "board" "story" "aside"; row-gap: 0.25rem; padding-top: 0.25rem }
+  header { row-gap: 0.15rem }
+  h1 { font-size: 1.1rem; line-height: 1.1 }
+  hgroup { margin-block: 0.5rem 0.25rem }
+  .scene { display: grid; grid-template-columns: minmax(0, 1fr) }
+  .scene :global(.timeline) { height: 1.875rem }
+  .scene :global(.seafront) { order: 1 }
+}

@@ -1,5 +1,7 @@
-import test_tabs { css, open_tab, wait }
-import ../helpers { reels }
+import test_tabs { BoundingBox, BrowserTab, css, open_blank_tab, open_tab, wait }
+import ../helpers { advice, encloses, reels }
+import ../rules/night { Day }
+import ../rules/week { night_of }
 
 with test_tabs
 
@@ -47,4 +49,61 @@ test "a finger on a lawn scrolls the page" {
   tab.finger_up()
   expect 95.0 < map.y - tab.bounding_box(css("#map")).y < 105.0
   expect reels(tab) == [30, 80]
+}
+
+// A touch screen makes Stet's controls larger, and so leaves less room.
+fn open_phone(width: Int, height: Int) -> (BrowserTab, BoundingBox) {
+  tab = open_blank_tab()
+  tab.add_touch_screen()
+  tab.resize(width, height)
+  tab.visit("/")
+  tab.click(css(".day", text: "Sun"))
+  (tab, BoundingBox { x: 0.0, y: 0.0, width: F64(width), height: F64(height) })
+}
+
+const controls = "#clock, .timeline input, #mark, #advice, .toolbar button, #meals"
+
+fn expect_in_view_and_apart(screen: BoundingBox, boxes: [BoundingBox]) {
+  for i, box in boxes {
+    expect encloses(screen, box)
+    for other in boxes[..i] { expect not box.overlaps(other) }
+  }
+}
+
+// Checks the first screen, then with the longest kind of advice, and then during the evening.
+fn in_each_state(tab: BrowserTab, look: fn()) {
+  look()
+  way = [("d4", "d3"), ("d3", "c3"), ("c3", "c2"), ("c2", "c1"), ("c2", "b2")].map(
+    ((from, to)) => `{"gauge":"thin","from":"` + from + `","to":"` + to + `"}`
+  )
+  tab.store(:unsent, "night-market-plans", `{"cables":[["sunday",[` + way.join(",") + "]]]}")
+  expect advice(tab).starts_with("It's too dim for Zuhura, Khamis and Omari.")
+  look()
+  tab.click("Open the market")
+  look()
+}
+
+test "an upright phone shows 400 px of the map, with the controls" {
+  (tab, screen) = open_phone(390, 664)
+  in_each_state(tab, () => {
+    map = tab.bounding_box(css("#map"))
+    shown = BoundingBox { ..map, height: tab.bounding_box(css(".dock")).y - map.y }
+    expect shown.width >= 374.0 and shown.height >= 400.0
+    expect_in_view_and_apart(screen, tab.bounding_boxes(css(controls)) + [shown])
+  })
+}
+
+test "on a phone, every night, its story, its goals and its hint can be reached" {
+  set_time_limit(120s)
+  (tab, screen) = open_phone(390, 664)
+  for day in Day.all {
+    tab.click(css(".day", text: day.label))
+    expect tab.texts(css("hgroup p")) == [night_of(day).story]
+    tab.scroll_by(css("h1"), 0.0, tab.bounding_box(css("hgroup")).y - 1.0)
+    wait(1s)
+    expect_in_view_and_apart(screen, tab.bounding_boxes(css("hgroup, .goals")))
+    expect not tab.bounding_box(css(".dock")).overlaps(tab.bounding_box(css("hgroup")))
+    tab.click("Ask for a hint")
+    expect tab.count(css(".chalk")) == 1 and not tab.overflows_horizontally(css("html"))
+  }
 }

@@ -38,7 +38,7 @@
 }
 
 @container (max-width: 42rem) {
-  .toolbar { display: grid; grid-template-columns: 1fr 1fr auto }
+  .toolbar { display: grid; grid-template-columns: 1fr 1fr auto; padding-block: 0.35rem }
   .reel { width: auto; min-width: 0 }
   .open { grid-column: span 2; margin: 0 }
 }

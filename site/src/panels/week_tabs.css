@@ -18,4 +18,5 @@
 
 @media (max-width: 640px) {
   .week { width: 100% }
+  .week :global([role="tab"]) { padding-block: 0.1rem }
 }
