@@ -49,12 +49,34 @@ aside { grid-area: aside; display: grid; align-content: start; gap: 0.6rem; padd
 }
 
 /* On a phone the map comes first. The seafront and the story go below it. */
-@media (max-width: 640px) {
+@media (max-width: 640px), (min-width: 560px) and (max-width: 1050px) and (max-height: 500px) {
   main { grid-template-areas: "header" "board" "story" "aside"; row-gap: 0.25rem; padding-top: 0.25rem }
   header { row-gap: 0.15rem }
   h1 { font-size: 1.1rem; line-height: 1.1 }
   hgroup { margin-block: 0.5rem 0.25rem }
+  .board { --clock-height: 1.875rem }
   .scene { display: grid; grid-template-columns: minmax(0, 1fr) }
-  .scene :global(.timeline) { height: 1.875rem }
+  .scene :global(.timeline) { height: var(--clock-height) }
   .scene :global(.seafront) { order: 1 }
+}
+
+/* A phone on its side shows the whole map, with the dock beside it. map/layout.stet has this query too. */
+@media (min-width: 560px) and (max-width: 1050px) and (max-height: 500px) {
+  header { flex-wrap: nowrap; height: 2.25rem }
+
+  .board {
+    --height: calc(100svh - 3rem);
+    --map-width: calc((var(--height) - var(--clock-height)) * 1120 / 616);
+
+    display: grid;
+    grid-template-columns: minmax(0, var(--map-width)) minmax(var(--dock-width, 7.75rem), 1fr);
+    gap: 0.35rem;
+  }
+
+  .dock { position: static; display: grid; grid-template: 1fr auto / minmax(0, 1fr); height: var(--height) }
+}
+
+/* A dock that's this short has to be wider to hold everything. */
+@media (max-height: 359px) {
+  .board { --dock-width: 12.5rem }
 }

@@ -1,11 +1,13 @@
-// On a phone the map is flipped across its diagonal, so that its long side runs down the screen.
+// On an upright phone the map is flipped across its diagonal, so that its long side runs down the
+// screen.
 import ../rules/gardens
 import ../rules/geometry { Point }
 
-const phone = "(max-width: 640px)"
+const narrow = "(max-width: 640px)"
+const sideways = "(min-width: 560px) and (max-width: 1050px) and (max-height: 500px)"
 const flip = "matrix(0 1 1 0 0 0)"
 
-var is_flipped = Window.matches_media(phone)
+var is_flipped = is_upright_phone()
 
 pub live size = on_screen(Point { x: gardens.width, y: gardens.height })
 pub live transform = if @is_flipped { flip } else { "" }
@@ -13,8 +15,12 @@ pub live transform = if @is_flipped { flip } else { "" }
 task follow_window {
   loop {
     await Window.wait_for(["resize"])
-    @is_flipped = Window.matches_media(phone)
+    @is_flipped = is_upright_phone()
   }
+}
+
+fn is_upright_phone() -> Bool {
+  Window.matches_media(narrow) and not Window.matches_media(sideways)
 }
 
 // Flipping twice changes nothing, so this also takes a point of the screen back to the map.

@@ -93,9 +93,38 @@ test "an upright phone shows 400 px of the map, with the controls" {
   })
 }
 
+test "a sideways phone shows the whole map, with the controls beside it" {
+  set_time_limit(120s)
+
+  // The last two are too small for 520 px of map and the controls.
+  (width, height, least) =
+    each((844, 390, 520), (932, 430, 520), (667, 375, 520), (640, 360, 490), (568, 320, 340))
+  (tab, screen) = open_phone(width, height)
+  in_each_state(tab, () => {
+    map = tab.bounding_box(css("#map"))
+    expect map.width >= F64(least)
+    expect_in_view_and_apart(screen, tab.bounding_boxes(css(controls)) + [map])
+    lights = tab.bounding_boxes(css(".lamp, .generator .halo"))
+    expect lights.size == 13
+    expect_in_view_and_apart(map, lights)
+    expect not tab.overflows_horizontally(css("html, .toolbar button"))
+  })
+}
+
+test "a finger draws where it points after the phone is turned on its side" {
+  (tab, _) = open_phone(390, 664)
+  tab.resize(844, 390)
+  wait(100ms)
+  tab.finger_down(css("#map"), 560.0, 578.0)
+  tab.finger_move(css("#map"), 774.0, 578.0)
+  tab.finger_up()
+  expect reels(tab) == [130, 199] and tab.texts(css(".stall.trading .name")) == ["Idi"]
+}
+
 test "on a phone, every night, its story, its goals and its hint can be reached" {
   set_time_limit(120s)
-  (tab, screen) = open_phone(390, 664)
+  (width, height) = each((390, 664), (844, 390))
+  (tab, screen) = open_phone(width, height)
   for day in Day.all {
     tab.click(css(".day", text: day.label))
     expect tab.texts(css("hgroup p")) == [night_of(day).story]

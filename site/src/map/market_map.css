@@ -17,3 +17,8 @@ svg:focus .keyboard { visibility: visible }
 
 /* The lower margin clears the dock, which covers the foot of the window. */
 .cursor { fill: none; stroke: #fff; stroke-width: 4; scroll-margin-block: 3rem 11rem }
+
+/* On a sideways phone the dock is beside the map. */
+@media (min-width: 560px) and (max-width: 1050px) and (max-height: 500px) {
+  .cursor { scroll-margin-block: 0 }
+}

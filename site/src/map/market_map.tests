@@ -2,10 +2,12 @@ import test_tabs { BrowserTab, css, open_tab, wait }
 
 with test_tabs
 
-// The whole of the cursor is between the top of the window and the dock.
-fn is_cursor_in_view(tab: BrowserTab) -> Bool {
+// The whole of the cursor is in the window, and is clear of the dock.
+fn is_cursor_in_view(tab: BrowserTab, window_height: Int) -> Bool {
   ring = tab.bounding_box(css(".cursor"))
-  ring.y >= 0.0 and ring.y + ring.height <= tab.bounding_box(css(".dock")).y
+  ring.y >= 0.0
+    and ring.y + ring.height <= F64(window_height)
+    and not ring.overlaps(tab.bounding_box(css(".dock")))
 }
 
 test "in a short window, the cursor can be seen by the fort" {
@@ -13,21 +15,21 @@ test "in a short window, the cursor can be seen by the fort" {
   tab.resize(1024, 600)
   wait(100ms)
   tab.press_in(css("#map"), "down")
-  expect is_cursor_in_view(tab)
+  expect is_cursor_in_view(tab, 600)
 }
 
 test "the cursor stays in view from end to end of the map, whatever the window's shape" {
   set_time_limit(120s)
   tab = open_tab("/")
-  (width, height) = each((1024, 600), (683, 384), (640, 400), (390, 700), (1366, 500))
+  (width, height) = each((1024, 600), (683, 384), (640, 400), (390, 700), (540, 400), (1366, 500))
   tab.resize(width, height)
   wait(100ms)
   tab.press_in(css("#map"), "enter")
-  expect is_cursor_in_view(tab)
+  expect is_cursor_in_view(tab, height)
   for key in ["down", "up"] {
     for _ in 0..8 {
       tab.press(key)
-      expect is_cursor_in_view(tab)
+      expect is_cursor_in_view(tab, height)
     }
   }
 }

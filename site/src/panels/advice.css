@@ -16,3 +16,7 @@ p {
 @container (max-width: 42rem) {
   p { min-height: 2.6rem; font-size: 0.8rem }
 }
+
+@media (min-width: 560px) and (max-width: 1050px) and (max-height: 500px) {
+  p { padding-inline: 0.4rem; border-radius: 14px; font-size: clamp(0.7rem, 7cqw, 0.9rem) }
+}
