@@ -37,7 +37,9 @@ view Page() {
       <Goals score={game.best?.score}/>
       if game.best is some(best) {
         <div class="best">
-          <p id="best">"Your best is {best.score.meals} meals with {best.score.meters} m of cable."</p>
+          <p id="best">
+            "Your best is {best.score.meals} meals with {best.score.meters} m of cable."
+          </p>
           if best.cables is not none {
             <button class="small" disabled={not game.can_lay_best} on.click={game.lay_best_plan()}>
               "Lay my best plan"

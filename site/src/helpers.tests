@@ -30,7 +30,10 @@ pub fn advice(tab: BrowserTab) -> Text { tab.texts(css("#advice")).join("") }
 
 // This allows for the browser's rounding.
 pub fn encloses(outer: BoundingBox, inner: BoundingBox) -> Bool {
-  inner.x > outer.x - 0.1 and inner.x + inner.width < outer.x + outer.width + 0.1 and inner.y > outer.y - 0.1 and inner.y + inner.height < outer.y + outer.height + 0.1
+  inner.x > outer.x - 0.1
+    and inner.x + inner.width < outer.x + outer.width + 0.1
+    and inner.y > outer.y - 0.1
+    and inner.y + inner.height < outer.y + outer.height + 0.1
 }
 
 // This is Monday's network all in thin cable, except for the 18 m to Asha. Juma is too dim in it.

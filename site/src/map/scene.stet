@@ -12,7 +12,11 @@ pub view Scene() {
   live market = game.tonight.market
   live wires = hand.preview.wires
   live readings = @market.readings(@wires, game.tick)
-  live chalked: List<Walkway> = if game.shows_hint { game.tonight.fundi_cables.map(cable => cable.walkway) } else { [] }
+  live chalked: List<Walkway> = if game.shows_hint {
+    game.tonight.fundi_cables.map(cable => cable.walkway)
+  } else {
+    []
+  }
 
   <Ground tonight={game.tonight} tick={game.tick}/>
   <GlowGradient/>

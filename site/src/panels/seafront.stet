@@ -11,7 +11,12 @@ const skyline =
 pub view Seafront(tick: Tick) {
   darkness = min(F64(tick) / 17.0, 1.0)
 
-  <svg class="seafront" viewBox="0 0 1120 108" preserveAspectRatio="xMidYMid slice" aria-hidden="true">
+  <svg
+    class="seafront"
+    viewBox="0 0 1120 108"
+    preserveAspectRatio="xMidYMid slice"
+    aria-hidden="true"
+  >
     <linearGradient id="sunset" x2="0" y2="1">
       <stop offset="0" stop-color="#7a4a94"/>
       <stop offset="0.6" stop-color="#f0766a"/>
