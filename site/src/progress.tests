@@ -2,6 +2,7 @@ import test_tabs { BrowserTab, TabStorageArea, css, open_tab, wait }
 import ./helpers {
   draw, play_out, reels, skip_evening, wire_monday_like_the_fundi, wire_monday_well,
 }
+import ./rules/week { night_of }
 
 with test_tabs
 
@@ -333,6 +334,25 @@ test "a best from an older save gets its plan from the first evening that equals
   tab.reload()
   tab.click(lay_best)
   expect reels(tab) == [12, 80] and tab.count(css(".week .lit")) == 3
+}
+
+test "the feast's best plan comes back whole, and is kept through another night's evening" {
+  set_time_limit(120s)
+  laid = json.encode(to_saved(night_of(:sunday).fundi_cables))
+  tab = open_with(
+    :unsent,
+    "night-market-plans",
+    `{"day":"sunday","cables":[["sunday",` + laid + "]]}",
+  )
+  play_out(tab)
+  tab.click("Wind in everything")
+  tab.click(css(".day", text: "Mon"))
+  play_out(tab)
+  crash(tab)
+  tab.click(css(".day", text: "Sun"))
+  tab.click(lay_best)
+  skip_evening(tab)
+  expect tab.texts(css(".takings .figure")) == ["978", "320 m"]
 }
 
 // Some plans for Monday, with what they sell and what they take from each reel. Two pairs of them

@@ -195,6 +195,21 @@ pub proof fn sells_what_was_earned(market: Market, wires: Network, diaries: [Dia
   }
 }
 
+// The takings depend only on the cables, and not on the strokes that put them there.
+pub proof fn sells_alike(market: Market, a: Network, b: Network) {
+  require a.cables == b.cables and a.generator == b.generator
+  claim meals_sold(market.diaries(a), midnight) == meals_sold(market.diaries(b), midnight)
+
+  prove every stall in market.stalls {
+    market.meals_earned(a, stall, midnight) == market.meals_earned(b, stall, midnight)
+  } by {
+    earns_alike(market, a, b, stall)
+  }
+
+  sells_what_was_earned(market, a, market.diaries(a), midnight)
+  sells_what_was_earned(market, b, market.diaries(b), midnight)
+}
+
 // A stall is said to have lost the meals of just those ticks in which it was open and couldn't
 // trade.
 pub proof fn loses_only_in_trouble(market: Market, wires: Network, diary: Diary) {

@@ -2,6 +2,7 @@
 import ./gardens { Post }
 import ./network { Network }
 import ./stalls { Stall }
+import ./walks { feeds_alike, powers_alike }
 
 // Brightness is counted in millionths, so that no rule has to round.
 pub const full = 1_000_000
@@ -82,4 +83,18 @@ pub fn shown_percent(light: Int) -> Int {
   claim every mark: u8 { (result > mark) == is_above_mark(light, mark) }
 
   light.ceil_div(one_percent)
+}
+
+// The same cables give the same light.
+pub proof fn lights_alike(a: Network, b: Network, stalls: [Stall], tick: Int, post: Post) {
+  require a.cables == b.cables and a.generator == b.generator
+  claim light_at(a, stalls, tick, post) == light_at(b, stalls, tick, post)
+
+  powers_alike(a, b, post)
+  powers_alike(b, a, post)
+  prove every index in 0..a.cables.size {
+    every other: Post { a.feeds(index, other) == b.feeds(index, other) }
+  } by {
+    feeds_alike(a, b, index, other)
+  }
 }

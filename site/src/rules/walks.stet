@@ -87,3 +87,31 @@ pub proof fn joins_nothing_else(wires: Network, side: List<Post>, a: Post, b: Po
   require is_sealed(side, wires.cables) and side.has(a) and not side.has(b)
   claim not wires.are_joined(a, b)
 }
+
+// A Network's bookkeeping depends on what was laid and wound in along the way. These two show that
+// its answers don't.
+pub proof fn powers_alike(a: Network, b: Network, post: Post) {
+  require a.cables == b.cables and a.generator == b.generator
+  claim if b.is_powered(post) { a.is_powered(post) }
+
+  spec powered = Post.all.filter(other => a.is_powered(other))
+  prove every other: Post { powered.has(other) == a.is_powered(other) }
+  prove is_sealed(powered, b.cables)
+}
+
+pub proof fn feeds_alike(a: Network, b: Network, cable: Int, post: Post) {
+  require a.cables == b.cables and a.generator == b.generator and 0 <= cable < a.cables.size
+  claim a.feeds(cable, post) == b.feeds(cable, post)
+
+  powers_alike(a, b, post)
+  powers_alike(b, a, post)
+
+  // No cable leads from the generator to a post that the two put on different sides.
+  spec disputed =
+    Post.all.filter(other => a.far_sides[cable].has(other) != b.far_sides[cable].has(other))
+  prove every other: Post {
+    disputed.has(other) == (a.far_sides[cable].has(other) != b.far_sides[cable].has(other))
+  }
+
+  prove is_sealed(disputed, a.cables)
+}
