@@ -1,4 +1,4 @@
-// The line under the map, which says what has just happened or what to try next.
+// The line of advice, which says what has just happened or what to try next.
 import ../game
 import ../hand
 import ../rules/evening { Status }

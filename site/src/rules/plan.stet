@@ -295,6 +295,6 @@ pub proof fn can_be_laid_again(cables: [Cable], reels: Reels, at: Int) {
   // The whole plan fits its reels, so the first part of it does.
   prove if fits(cables, reels) { fits(cables[..at + 1], reels) } by {
     part_is_shorter(cables, at + 1, :thick)
-    part_is_shorter(cables, at + 1, :thin)
+    part_is_shorter(cables, at + 1, :thin)  // The same goes for the other reel.
   }
 }
