@@ -35,7 +35,7 @@ test "sliding the clock shows the loads at that moment" {
   draw(tab, [:c3, :d3])
   tab.type("Time of evening", "11")
   expect tab.texts(css("#clock")) == ["19:50"]
-  expect tab.texts(css(".load")) == ["0.2 kW", "0.2 kW"]
+  expect tab.texts(css(".load")) == ["0.2 kW", "0.0 kW", "0.0 kW", "0.0 kW", "0.2 kW"]
   expect tab.texts(css(".stall.closed .name")) == ["Juma"]
 }
 

@@ -22,8 +22,8 @@ fn percent_lost(wires: Network, stalls: [Stall], tick: Tick, index: Int) -> Text
 
 pub view Loads(wires: Network, stalls: [Stall], tick: Tick) {
   for i, cable in wires.cables key i {
+    if not wires.is_powered(cable.walkway.from) { continue }
     watts = power.load(wires, stalls, tick, i)
-    if watts == 0 { continue }
     lost = percent_lost(wires, stalls, tick, i)
     <At point={cable.walkway.middle()}>
       <g
@@ -40,7 +40,7 @@ pub view Loads(wires: Network, stalls: [Stall], tick: Tick) {
 // What the loads' tooltips say, for the cables that meet at the keyboard's post.
 pub view Costs(wires: Network, stalls: [Stall], tick: Tick, post: Post) {
   for i, cable in wires.cables key i {
-    if cable.walkway.other_end(post) is none or power.load(wires, stalls, tick, i) == 0 { continue }
+    if cable.walkway.other_end(post) is none or not wires.is_powered(post) { continue }
     <At point={cable.walkway.middle()}>
       <g class="cost">
         <rect x="-26" y="-29" width="52" height="18" rx="9"/>

@@ -39,3 +39,14 @@ test "the keyboard can find out how long a cable is, and how much light it takes
   for key in ["enter", "up", "enter"] { tab.press_in(css("#map"), key) }
   expect tab.texts(css(".cost text")) == ["18 m", "−7.2%"]
 }
+
+test "a cable with no load has its figures while it's powered, and none once it's cut off" {
+  tab = open_tab("/")
+  for key in ["enter", "right", "right", "enter"] { tab.press_in(css("#map"), key) }
+  expect tab.texts(css(".load")) == ["0.0 kW", "0.0 kW", "0.0 kW"]
+  expect tab.texts(css(".cost text")) == ["12 m", "−0.0%"]
+
+  // This winds in the cable from c3 to the generator, and goes back to c3.
+  for key in ["3", "left", "enter", "left", "enter", "right"] { tab.press(key) }
+  expect tab.count(css(".cable.dead")) == 2 and tab.count(css(".load, .cost")) == 0
+}
