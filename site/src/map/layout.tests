@@ -1,5 +1,5 @@
 import test_tabs { BoundingBox, BrowserTab, css, open_blank_tab, open_tab, wait }
-import ../helpers { advice, encloses, reels }
+import ../helpers { advice, encloses, reels, skip_evening }
 import ../rules/night { Day }
 import ../rules/week { night_of }
 
@@ -135,4 +135,17 @@ test "on a phone, every night, its story, its goals and its hint can be reached"
     tab.click("Ask for a hint")
     expect tab.count(css(".chalk")) == 1 and not tab.overflows_horizontally(css("html"))
   }
+}
+
+test "long results open at the top, and Enter still goes back to the cables" {
+  set_time_limit(120s)
+  (width, height) = each((844, 390), (390, 664))
+  (tab, screen) = open_phone(width, height)
+  skip_evening(tab)
+  wait(1s)
+  dialog = tab.bounding_box(css("dialog"))
+  expect encloses(screen, dialog)
+  expect_in_view_and_apart(dialog, tab.bounding_boxes(css(".prize, dialog h2, .takings div")))
+  tab.press("enter")
+  expect tab.is_visible("Open the market")
 }

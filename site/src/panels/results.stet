@@ -46,7 +46,14 @@ pub view Goals(score: Score?) {
 pub view Results() {
   live lit = game.tonight.lanterns(game.score)
 
+  // The dialog gives the focus to its first button, and a short window scrolls down to that.
+  task open_at_the_top {
+    await next_draw()
+    Window.scroll("results", 0, 0)
+  }
+
   <AlertDialog
+    id="results"
     class="results"
     aria-label="The evening's takings"
     on.close={game.return_to_planning()}
