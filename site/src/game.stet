@@ -118,8 +118,6 @@ pub fn open_market() {
   @phase = :playing
 }
 
-pub fn diary_of(stall: Stall) -> Diary? { @diaries.first_where(diary => diary.stall == stall) }
-
 pub fn close_market() {
   @tick = midnight
   @phase = :over

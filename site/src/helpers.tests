@@ -1,5 +1,8 @@
-import test_tabs { BoundingBox, BrowserTab, css }
-import ./rules/gardens { Post }
+import test_tabs { BoundingBox, BrowserTab, css, open_tab }
+import ./rules/gardens { Post, walkway_between, walkways_along }
+import ./rules/network { Cable }
+import ./rules/night { Day }
+import ./rules/week { night_of }
 
 pub fn point_at(tab: BrowserTab, post: Post) { tab.point_at(css("#map"), post.x, post.y) }
 
@@ -72,4 +75,37 @@ pub fn skip_evening(tab: BrowserTab) {
 pub fn play_out(tab: BrowserTab) {
   skip_evening(tab)
   tab.click("Back to the cables")
+}
+
+pub fn forecast(tab: BrowserTab) -> Text { tab.texts(css("#forecast")).join("") }
+
+pub fn ledger_meals(tab: BrowserTab) -> List<Text> { tab.texts(css("tbody td:last-child")) }
+
+pub fn thin_along(posts: [Post]) -> List<Cable> {
+  walkways_along(posts).map(walkway => Cable { walkway, gauge: :thin })
+}
+
+// The fundi's cables, with the one between these posts swapped to thin.
+pub fn fundi_thinned(day: Day, from: Post, to: Post) -> List<Cable> {
+  night_of(day).fundi_cables.map(cable => {
+    if cable.walkway == walkway_between(from, to) { Cable { ..cable, gauge: :thin } } else { cable }
+  })
+}
+
+// Puts these cables on the ground as another tab would, which is far quicker than drawing them.
+pub fn store_cables(tab: BrowserTab, day: Day, cables: [Cable]) {
+  saved = cables.map(cable => {
+    (gauge, from, to) = (cable.gauge.name, cable.walkway.from.name, cable.walkway.to.name)
+    `{"gauge":"` + gauge + `","from":"` + from + `","to":"` + to + `"}`
+  })
+
+  plans = `{"day":"` + day.name + `","cables":[["` + day.name + `",[` + saved.join(",") + "]]]}"
+  tab.store(:unsent, "night-market-plans", plans)
+}
+
+pub fn open_with(day: Day, cables: [Cable]) -> BrowserTab {
+  tab = open_tab("/")
+  tab.click(css(".day", text: day.label))
+  store_cables(tab, day, cables)
+  tab
 }

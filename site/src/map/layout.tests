@@ -61,7 +61,7 @@ fn open_phone(width: Int, height: Int) -> (BrowserTab, BoundingBox) {
   (tab, BoundingBox { x: 0.0, y: 0.0, width: F64(width), height: F64(height) })
 }
 
-const controls = "#clock, .timeline input, #mark, #advice, .toolbar button, #meals"
+const controls = "#clock, .timeline input, #forecast, #mark, #advice, .toolbar button, #meals"
 
 fn expect_in_view_and_apart(screen: BoundingBox, boxes: [BoundingBox]) {
   for i, box in boxes {

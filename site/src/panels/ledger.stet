@@ -1,23 +1,28 @@
-// The stalls' timetable, which fills in as the evening plays.
+// The stalls' timetable, which shows the forecast, and fills in afresh as an evening plays.
 import fields
 import icons { Icon }
 import extra/data_table { column }
 import ../game
 import ../map/stall_picture { color_of, icon_of }
+import ../outlook
 import ../rules/clock { midnight }
-import ../rules/evening { Status }
+import ../rules/evening { Diary, Status }
 import ../rules/stalls { Dish, Stall }
 import ../words
 
 data Row { name: Text, dish: Dish, watts: Int, opens: Int, meals: Int, most_meals: Int }
 Row is fields.Fields
 
+live diaries = if game.phase == :planning { outlook.diaries } else { game.diaries }
+
+fn diary_of(stall: Stall) -> Diary? { @diaries.first_where(diary => diary.stall == stall) }
+
 live rows = game.tonight.market.stalls.map(stall => Row {
   name: stall.name,
   dish: stall.dish,
   watts: stall.dish.watts,
   opens: stall.opens,
-  meals: game.diary_of(stall)?.meals_before(game.played_to) else 0,
+  meals: diary_of(stall)?.meals_before(game.played_to) else 0,
   most_meals: stall.most_meals(),
 })
 
@@ -46,7 +51,7 @@ pub view Ledger() {
 
 // The bar spans a stall's opening hours. It turns gold where it traded, and red where it couldn't.
 view Hours(stall: Stall) {
-  live seen: List<Status> = if game.diary_of(stall) is some(diary) {
+  live seen: List<Status> = if diary_of(stall) is some(diary) {
     diary.statuses[..game.played_to]
   } else {
     []

@@ -15,7 +15,7 @@ test "the ledger fills in only as far as the evening has got" {
   expect tab.attribute(css("tbody tr:nth-child(3) .traded"), "d") == ""
 }
 
-test "the last evening stays in the ledger until the plan changes" {
+test "after an evening the ledger forecasts the same meals, until the plan changes" {
   tab = open_tab("/")
   wire_monday_badly(tab)
   skip_evening(tab)

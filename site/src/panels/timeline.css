@@ -13,6 +13,10 @@
 input { flex: 1; min-width: 0 }
 span b { color: var(--lamp) }
 
+/* There's room for the longest forecast, so that the track keeps its length as that changes. */
+.notes { display: grid; min-width: 14.5em; line-height: 1.1; text-align: end }
+#forecast + #mark { color: var(--haze); font-size: 0.72rem }
+
 @media (max-width: 640px) {
   .timeline { gap: 0.5rem; padding-inline: 0.6rem; font-size: 0.75rem }
 }

@@ -1,5 +1,6 @@
 // The clock on the sea wall, which can be slid to look at any moment of the evening.
 import ../game
+import ../outlook
 import ../rules/clock { Tick, midnight, time_text }
 
 pub view Timeline() {
@@ -15,6 +16,13 @@ pub view Timeline() {
       value={game.tick}
       on.input={game.look_at(value)}
     />
-    <span id="mark">"Lamps must stay above " <b>"{game.tonight.market.mark}%"</b></span>
+    <div class="notes">
+      if game.phase == :planning {
+        <span id="forecast">
+          "On course for " <b>"{outlook.meals}"</b>" of {game.tonight.market.most_meals()} meals"
+        </span>
+      }
+      <span id="mark">"Lamps must stay above " <b>"{game.tonight.market.mark}%"</b></span>
+    </div>
   </div>
 }
