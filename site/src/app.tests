@@ -87,7 +87,8 @@ test "the audience is drawn on each walkway that it closes" {
 test "a good plan is called bright, until every stall has closed" {
   tab = open_tab("/")
   wire_monday_well(tab)
-  expect advice(tab).starts_with("Every open stall is bright.")
+  expect advice(tab)
+    == "Every open stall is bright. All stay bright all evening, so open the market."
   tab.type("Time of evening", "36")
   expect advice(tab).starts_with("Every stall is closed now.")
 }

@@ -5,7 +5,6 @@ import ./rules/clock { Tick, midnight }
 import ./rules/evening { Diary, earliest_trouble, meals_sold }
 import ./rules/night { Day, Score }
 import ./rules/plan { Plan }
-import ./rules/stalls { Stall }
 import ./rules/week { night_of }
 
 const tick_length = 500ms

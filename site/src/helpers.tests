@@ -109,3 +109,19 @@ pub fn open_with(day: Day, cables: [Cable]) -> BrowserTab {
   store_cables(tab, day, cables)
   tab
 }
+
+// The ticks at which each red stretch of the clock's track begins and ends.
+pub fn red_stretches(tab: BrowserTab) -> List<(Int, Int)> {
+  path = tab.attribute(css(".track .dim"), "d") else panic("the track is always drawn")
+  var stretches = List<(Int, Int)>()
+  for step in path.split('M').list()[1..] {
+    tick = step.strip_suffix(" 0h1")?.to_int() else panic("each step is one tick long")
+    if stretches.last()?.1 == tick {
+      stretches[stretches.size - 1].1 += 1
+    } else {
+      stretches.push((tick, tick + 1))
+    }
+  }
+
+  stretches
+}

@@ -3,6 +3,7 @@
 import ./game
 import ./hand
 import ./rules/clock { midnight }
+import ./rules/dimming
 import ./rules/evening { Diary, meals_sold }
 
 // There are none during an evening, when the forecast is hidden.
@@ -13,3 +14,4 @@ pub live diaries: List<Diary> = if game.phase == :planning {
 }
 
 pub live meals = meals_sold(@diaries, midnight)
+pub live dim_ticks = dimming.dim_ticks(@diaries)

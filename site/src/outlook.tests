@@ -1,7 +1,7 @@
 import test_tabs { css, open_tab, wait }
 import ./helpers {
-  advice, click_at, draw, forecast, fundi_thinned, hold, ledger_meals, open_with, skip_evening,
-  wire_monday_badly,
+  advice, click_at, draw, forecast, fundi_thinned, hold, ledger_meals, open_with, red_stretches,
+  skip_evening, wire_monday_badly,
 }
 
 with test_tabs
@@ -9,7 +9,7 @@ with test_tabs
 test "the forecast follows a stroke as it's drawn, dropped, refused or wound in" {
   set_time_limit(120s)
   tab = open_tab("/")
-  expect forecast(tab) == "On course for 0 of 300 meals"
+  expect forecast(tab) == "On course for 0 of 300 meals" and red_stretches(tab) == []
   draw(tab, [:c2, :b2])
   expect forecast(tab) == "On course for 120 of 300 meals"
   hold(tab, [:c2, :c3, :d3])
@@ -33,7 +33,9 @@ test "the forecast is hidden during an evening, and only the evening earns a bes
   set_time_limit(120s)
   tab = open_tab("/")
   wire_monday_badly(tab)
+  expect red_stretches(tab) == [(12, 36)]
   tab.click("Open the market")
+  expect red_stretches(tab) == []
   expect forecast(tab) == "" and ledger_meals(tab) == ["0/120", "0/36", "0/144"]
   tab.click("Stop")
   expect forecast(tab) == "On course for 156 of 300 meals" and tab.count(css("#best")) == 0
@@ -61,4 +63,11 @@ test "the evening fills in just the meals and the bars that were forecast" {
   wait(19s)
   expect tab.texts(css(".takings .figure"))[0] == "576" and ledger_meals(tab) == promised
   expect bars.map(bar => tab.attribute(bar, "d")) == drawn
+}
+
+test "a plan that's bright at the rush is told who goes dim at another hour" {
+  tab = open_with(:sunday, fundi_thinned(:sunday, :a2, :a3))
+  expect tab.texts(css("#clock")) == ["21:00"] and tab.count(css(".lamp.too_dim")) == 0
+  expect advice(tab) == "Every open stall is bright now, but Asha goes dim at 19:30."
+  expect forecast(tab) == "On course for 942 of 978 meals" and red_stretches(tab) == [(9, 18)]
 }

@@ -1,6 +1,9 @@
 // The line of advice, which says what has just happened or what to try next.
 import ../game
 import ../hand
+import ../outlook
+import ../rules/clock { time_text }
+import ../rules/dimming { first_dimming, going_dim }
 import ../rules/evening { Status }
 import ../rules/plan { Refusal }
 import ../words
@@ -68,7 +71,18 @@ fn next_step() -> Text {
     return "Every open stall would be bright. Finish the stroke to lay it."
   }
 
-  "Every open stall is bright. Slide the clock to check other hours, or open the market."
+  other_hours()
+}
+
+fn other_hours() -> Text {
+  tick = first_dimming(outlook.diaries) else {
+    return "Every open stall is bright. All stay bright all evening, so open the market."
+  }
+
+  names = going_dim(outlook.diaries, tick).map(stall => stall.name)
+  who = words.listed(names) else panic("some lamp goes dim then")
+  verb = if names.size == 1 { "goes" } else { "go" }
+  "Every open stall is bright now, but {who} {verb} dim at {time_text(tick)}."
 }
 
 pub view Advice() {

@@ -10,8 +10,21 @@
 }
 
 #clock { font-size: 1.15rem; font-variant-numeric: tabular-nums }
-input { flex: 1; min-width: 0 }
 span b { color: var(--lamp) }
+
+.slider { --thumb: 1rem; position: relative; display: flex; flex: 1; align-items: center; min-width: 0 }
+input { position: relative; width: 100%; margin: 0; background: none }
+input::-webkit-slider-runnable-track { background: none }
+input::-moz-range-track, input::-moz-range-progress { background: none }
+input::-webkit-slider-thumb { width: var(--thumb); height: var(--thumb); border-image: none }
+input::-moz-range-thumb { width: var(--thumb); height: var(--thumb) }
+
+/* The track runs between the places where the middle of the thumb stops. */
+.track { position: absolute; left: calc(var(--thumb) / 2); width: calc(100% - var(--thumb)); height: 0.5rem }
+.track path { shape-rendering: crispEdges }
+.evening { stroke: #7d799f; stroke-width: 0.5 }
+.past { stroke: var(--primary); stroke-width: 0.5 }
+.dim { stroke: #ff3450; stroke-width: 2 }
 
 /* There's room for the longest forecast, so that the track keeps its length as that changes. */
 .notes { display: grid; min-width: 14.5em; line-height: 1.1; text-align: end }

@@ -6,16 +6,19 @@ import ../rules/clock { Tick, midnight, time_text }
 pub view Timeline() {
   <div class="timeline">
     <b id="clock">{time_text(game.tick)}</b>
-    <input
-      type="range"
-      aria-label="Time of evening"
-      aria-valuetext={time_text(game.tick)}
-      disabled={game.phase != :planning}
-      min="0"
-      max={midnight}
-      value={game.tick}
-      on.input={game.look_at(value)}
-    />
+    <div class="slider">
+      <Track/>
+      <input
+        type="range"
+        aria-label="Time of evening"
+        aria-valuetext={time_text(game.tick)}
+        disabled={game.phase != :planning}
+        min="0"
+        max={midnight}
+        value={game.tick}
+        on.input={game.look_at(value)}
+      />
+    </div>
     <div class="notes">
       if game.phase == :planning {
         <span id="forecast">
@@ -25,4 +28,13 @@ pub view Timeline() {
       <span id="mark">"Lamps must stay above " <b>"{game.tonight.market.mark}%"</b></span>
     </div>
   </div>
+}
+
+// This is drawn in place of the slider's own track, so that it can be red while a lamp is too dim.
+view Track() {
+  <svg class="track" viewBox="0 -1 {midnight} 2" preserveAspectRatio="none" aria-hidden="true">
+    <path class="evening" d="M0 0H{midnight}"/>
+    <path class="past" d="M0 0H{game.tick}"/>
+    <path class="dim" d={outlook.dim_ticks.map(tick => "M{tick} 0h1").join("")}/>
+  </svg>
 }
