@@ -5,6 +5,7 @@ import ./rules/clock { Tick, midnight }
 import ./rules/evening { Diary, earliest_trouble, meals_sold }
 import ./rules/night { Day, Score }
 import ./rules/plan { Plan }
+import ./rules/stalls { Stall }
 import ./rules/week { night_of }
 
 const tick_length = 500ms
@@ -16,6 +17,9 @@ pub var laid = saved_plan(@day)
 pub var tick: Tick = night_of(@day).market.rush_hour()
 pub var phase = Phase.planning
 pub var shows_hint = false
+
+// The stall whose lamp is being traced.
+pub var traced: Stall? = none
 
 // Each stall's whole evening is worked out as the market opens, and kept until the plan changes.
 pub var diaries: List<Diary> = []
@@ -42,6 +46,7 @@ pub live score = Score {
 // These are tested after every event of every page test.
 tested claim @laid.reels == @tonight.reels and @laid.wires.generator == @tonight.generator
 tested claim @laid.wires.cables.all(cable => @tonight.is_open(cable.walkway))
+tested claim if @traced is some(stall) { @phase == :planning and @tonight.market.stalls.has(stall) }
 
 tested claim (@phase == :planning and @diaries.is_empty())
   or @diaries == @tonight.market.diaries(@laid.wires)
@@ -76,6 +81,7 @@ fn begin(chosen: Day) {
 pub fn go_to(chosen: Day) {
   if chosen == @day { return }
   progress.save_day(chosen)
+  end_trace()
   begin(chosen)
 }
 
@@ -111,7 +117,14 @@ pub fn look_at(moment: Tick) {
   if @phase == :planning { @tick = moment }
 }
 
+pub fn begin_trace(stall: Stall) {
+  if @phase == :planning { @traced = stall }
+}
+
+pub fn end_trace() { @traced = none }
+
 pub fn open_market() {
+  end_trace()
   @diaries = @tonight.market.diaries(@laid.wires)
   @tick = 0
   @phase = :playing

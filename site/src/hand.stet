@@ -32,6 +32,10 @@ task let_go_on_change {
 
 pub fn pick_up(chosen: Tool) {
   @tool = chosen
+  clear_old_warning()
+}
+
+pub fn clear_old_warning() {
   @last_refusal = none
   if @motion == :idle { @obstacle = none }
 }

@@ -3,7 +3,7 @@ import widgets/shortcuts { Command }
 import ./game
 import ./hand
 
-pub type Shortcut = thick | thin | wind_in | undo | redo | drop_stroke
+pub type Shortcut = thick | thin | wind_in | undo | redo | escape
 
 pub const commands: List<Command<Shortcut>> = [
   Command { id: :thick, label: "Thick cable", keys: "1" },
@@ -11,7 +11,7 @@ pub const commands: List<Command<Shortcut>> = [
   Command { id: :wind_in, label: "Wind in", keys: "3" },
   Command { id: :undo, label: "Undo", keys: "mod+z" },
   Command { id: :redo, label: "Redo", keys: "mod+shift+z" },
-  Command { id: :drop_stroke, label: "Drop a stroke", keys: "escape" },
+  Command { id: :escape, label: "Drop a stroke, or close a trace", keys: "escape" },
 ]
 
 var listener = shortcuts.Listener()
@@ -24,6 +24,10 @@ pub fn press(event: KeyEvent) {
     :wind_in => hand.pick_up(:winder)
     :undo => game.step_back()
     :redo => game.step_forward()
-    :drop_stroke => hand.cancel()
+    :escape => {
+      // A key that's held after it has dropped a stroke mustn't go on to close the trace.
+      if hand.posts.is_empty() and not event.repeat { game.end_trace() }
+      hand.cancel()
+    }
   }
 }

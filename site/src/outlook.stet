@@ -5,6 +5,8 @@ import ./hand
 import ./rules/clock { midnight }
 import ./rules/dimming
 import ./rules/evening { Diary, meals_sold }
+import ./rules/stalls { Stall }
+import ./rules/tracing { trace_lamp }
 
 // There are none during an evening, when the forecast is hidden.
 pub live diaries: List<Diary> = if game.phase == :planning {
@@ -15,3 +17,15 @@ pub live diaries: List<Diary> = if game.phase == :planning {
 
 pub live meals = meals_sold(@diaries, midnight)
 pub live dim_ticks = dimming.dim_ticks(@diaries)
+
+pub live finding =
+  game.traced.map(stall => trace_lamp(game.tonight.market, hand.preview, stall, game.tick))
+
+pub fn choose_lamp(stall: Stall) {
+  game.begin_trace(stall)
+  hand.clear_old_warning()
+
+  // Coming down from the clock shows as much of the board as can be seen along with the lamp.
+  Window.scroll_into_view("timeline")
+  Window.scroll_into_view("lamp-{stall.post.name}")
+}

@@ -1,7 +1,7 @@
 import test_tabs { css, open_tab, wait }
 import ./helpers {
   advice, click_at, draw, forecast, fundi_thinned, hold, ledger_meals, open_with, red_stretches,
-  skip_evening, wire_monday_badly,
+  skip_evening, wire_monday_badly, reels, store_cables, thin_along,
 }
 
 with test_tabs
@@ -34,10 +34,13 @@ test "the forecast is hidden during an evening, and only the evening earns a bes
   tab = open_tab("/")
   wire_monday_badly(tab)
   expect red_stretches(tab) == [(12, 36)]
+  tab.click("Juma")
   tab.click("Open the market")
-  expect red_stretches(tab) == []
+  expect red_stretches(tab) == [] and not tab.is_visible("Close the trace")
   expect forecast(tab) == "" and ledger_meals(tab) == ["0/120", "0/36", "0/144"]
+  tab.press_in("Asha", "enter")
   tab.click("Stop")
+  expect not tab.is_visible("Close the trace")
   expect forecast(tab) == "On course for 156 of 300 meals" and tab.count(css("#best")) == 0
   skip_evening(tab)
   expect tab.texts(css(".takings .figure"))[0] == "156"
@@ -70,4 +73,72 @@ test "a plan that's bright at the rush is told who goes dim at another hour" {
   expect tab.texts(css("#clock")) == ["21:00"] and tab.count(css(".lamp.too_dim")) == 0
   expect advice(tab) == "Every open stall is bright now, but Asha goes dim at 19:30."
   expect forecast(tab) == "On course for 942 of 978 meals" and red_stretches(tab) == [(9, 18)]
+}
+
+test "a trace says that a stall has no power, or that it's closed, and follows the clock" {
+  tab = open_with(:monday, thin_along([:b2, :c2, :c3, :d3]))
+  if each(true, false) { tab.click("Juma") } else { tab.press_in("Juma", "enter") }
+  expect advice(tab) == "Juma has no power." and tab.texts(css("#clock")) == ["20:00"]
+  tab.type("Time of evening", "0")
+  expect advice(tab) == "Juma is closed at 18:00."
+  tab.click("Asha")
+  expect advice(tab)
+    == "Asha reads 93% at 18:00. Swap the marked 18 m to thick for 99%, bright enough."
+}
+
+type Ending = button | escape | another_night | reload
+
+test "a trace ends by its button, by Escape or with the night, and isn't saved" {
+  tab = open_with(:monday, thin_along([:c2, :b2]))
+  tab.click("Juma")
+
+  // The name's tooltip is showing by now, and mustn't take the Escape for itself.
+  wait(1s)
+  expect tab.is_visible("Close the trace")
+  match each(Ending.all) {
+    :button => tab.click("Close the trace")
+    :escape => tab.press("escape")
+    :another_night => for day in ["Tue", "Mon"] { tab.click(css(".day", text: day)) }
+    :reload => tab.reload()
+  }
+
+  expect not tab.is_visible("Close the trace") and advice(tab).starts_with("No power reaches Babu")
+}
+
+test "a trace follows a stroke, and Escape then only drops the stroke, even if it's held" {
+  tab = open_tab("/")
+  tab.click("Asha")
+  if each(true, false) {
+    hold(tab, [:c2, :b2])
+  } else {
+    for key in ["enter", "up"] { tab.press_in(css("#map"), key) }
+  }
+
+  expect advice(tab).starts_with("Asha reads 93%")
+  tab.key_down("escape")
+  tab.key_repeat("escape")
+  tab.key_up("escape")
+  expect advice(tab) == "Asha has no power." and reels(tab) == [30, 80]
+  tab.press("escape")
+  expect not tab.is_visible("Close the trace")
+}
+
+test "a trace follows the cables that another tab lays" {
+  tab = open_tab("/")
+  tab.click("Asha")
+  store_cables(tab, :monday, thin_along([:c2, :b2]))
+  expect advice(tab).starts_with("Asha reads 93%")
+}
+
+test "a refusal or a closed walkway comes before a trace, until a lamp is chosen" {
+  tab = open_with(:friday, [])
+  tab.click("Juma")
+  draw(tab, [:a6, :a7, :b7, :b6, :a6])
+  expect advice(tab).starts_with("That would close a loop")
+  tab.click("Juma")
+  expect advice(tab).starts_with("Juma ") and tab.count(css(".ring")) == 0
+  click_at(tab, 561.0, 36.0)
+  expect advice(tab).starts_with("The tide has closed")
+  tab.click("Babu")
+  expect advice(tab) == "Babu has no power."
 }

@@ -46,7 +46,7 @@ pub view Lamp(reading: Reading, mark: Int) {
 
   <At point={stall.post.point()}>
     <g class="lamp {status.name}" class.unwired={not is_wired} data-stall={stall.name}>
-      <circle class="housing" r="28.5" stroke={color_of(stall.dish)}/>
+      <circle id="lamp-{stall.post.name}" class="housing" r="28.5" stroke={color_of(stall.dish)}/>
       <circle class="glass" r="19.5"/>
       if status is :trading | :too_dim {
         <circle

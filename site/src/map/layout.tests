@@ -137,6 +137,18 @@ test "on a phone, every night, its story, its goals and its hint can be reached"
   }
 }
 
+test "choosing a name brings its lamp and the advice into view" {
+  set_time_limit(120s)
+  (width, height) = each((390, 664), (844, 390), (1024, 600), (1366, 500))
+  (tab, screen) = open_phone(width, height)
+  for name in ["Babu", "Mosi", "Rehema"] {
+    tab.click(name)
+    shown = tab.bounding_boxes(css(".lamp[data-stall={name}], .dock"))
+    expect shown.size == 2
+    expect_in_view_and_apart(screen, shown)
+  }
+}
+
 test "long results open at the top, and Enter still goes back to the cables" {
   set_time_limit(120s)
   (width, height) = each((844, 390), (390, 664))

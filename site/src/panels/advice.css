@@ -1,22 +1,32 @@
-p {
-  display: grid;
-  place-items: center;
+.advice {
+  display: flex;
   min-height: 2.3rem;
-  margin: 0;
-  padding: 0.25rem 0.75rem;
   border-radius: 0 0 14px 14px;
   background: var(--muted);
   font-size: 0.9rem;
+  outline: none;
+}
+
+p {
+  display: grid;
+  flex: 1;
+  place-items: center;
+  margin: 0;
+  padding: 0.25rem 0.75rem;
   line-height: 1.25;
   text-align: center;
 }
 
+button { flex: none; width: 2.75rem; height: auto; min-height: 0; color: var(--cream) }
+
 .refused { background: #8c1f35 }
 
 @container (max-width: 42rem) {
-  p { min-height: 2.6rem; font-size: 0.8rem }
+  .advice { min-height: 2.6rem; font-size: 0.8rem }
 }
 
 @media (min-width: 560px) and (max-width: 1050px) and (max-height: 500px) {
-  p { padding-inline: 0.4rem; border-radius: 14px; font-size: clamp(0.7rem, 7cqw, 0.9rem) }
+  .advice { flex-direction: column; border-radius: 14px; font-size: clamp(0.7rem, 7cqw, 0.9rem) }
+  p { padding-inline: 0.4rem }
+  button { flex: 0 1 2.25rem; width: 100% }
 }

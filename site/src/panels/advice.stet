@@ -1,4 +1,5 @@
 // The line of advice, which says what has just happened or what to try next.
+import icons { Icon }
 import ../game
 import ../hand
 import ../outlook
@@ -6,6 +7,8 @@ import ../rules/clock { time_text }
 import ../rules/dimming { first_dimming, going_dim }
 import ../rules/evening { Status }
 import ../rules/plan { Refusal }
+import ../rules/power { is_above_mark, shown_percent }
+import ../rules/tracing { Finding, Remedy }
 import ../words
 
 live readings = game.tonight.market.readings(hand.preview.wires, game.tick)
@@ -16,6 +19,8 @@ live advice = if game.phase != :planning {
   explain(refusal)
 } else if hand.obstacle is some(obstacle) {
   "The {obstacle.name} has closed that walkway, so cable has to go round."
+} else if game.traced is some(stall) and outlook.finding is some(finding) {
+  report(stall.name, finding)
 } else {
   next_step()
 }
@@ -37,6 +42,28 @@ fn explain(refusal: Refusal) -> Text {
     :closes_loop(_) => "That would close a loop, so it's refused and costs no cable."
     :runs_out(gauge, meters) =>
       "The {gauge.name} reel is {meters} m short of that, so none is laid."
+  }
+}
+
+fn report(name: Str, finding: Finding) -> Text {
+  time = time_text(game.tick)
+  match finding {
+    :closed => "{name} is closed at {time}."
+    :unpowered => "{name} has no power."
+    :traced(found) =>
+      "{name} reads {shown_percent(found.light)}% at {time}. {suggest(found.remedy)}"
+  }
+}
+
+fn suggest(remedy: Remedy) -> Text {
+  match remedy {
+    :swap(walkway, light) => {
+      is_bright = is_above_mark(light, game.tonight.market.mark)
+      verdict = if is_bright { "bright enough" } else { "still too dim" }
+      "Swap the marked {walkway.meters} m to thick for {shown_percent(light)}%, {verdict}."
+    }
+    :all_thick => "The way is all thick."
+    :reel_too_short => "The thick reel is too short for any swap on the way."
   }
 }
 
@@ -86,5 +113,12 @@ fn other_hours() -> Text {
 }
 
 pub view Advice() {
-  <p id="advice" role="status" class.refused={hand.refusal is not none}>{@advice}</p>
+  <div class="advice" class.refused={hand.refusal is not none} tabindex="-1">
+    <p id="advice" role="status">{@advice}</p>
+    if game.traced is not none {
+      <button class="ghost icon" aria-label="Close the trace" on.click={game.end_trace()}>
+        <Icon name={icons.x}/>
+      </button>
+    }
+  </div>
 }

@@ -35,18 +35,27 @@ pub view Ledger() {
 
   <data_table.Table table={@table} label="Stalls" cards={false} class="ledger">
     view cell(row, field) {
+      stall = game.tonight.market.stalls.first_where(one => one.name == row.name) else return
       match field {
-        "name" => <span class="cook" tabindex="0" data-tip={row.dish.label}>
-          <Icon name={icon_of(row.dish)} style.color={color_of(row.dish)}/>{row.name}
-        </span>
+        "name" => <Cook stall={stall}/>
         "watts" => "{words.kilowatts(row.watts)}"
         "meals" => "{row.meals}/{row.most_meals}"
-        else => for stall in game.tonight.market.stalls {
-          if stall.name == row.name { <Hours stall={stall}/> }
-        }
+        else => <Hours stall={stall}/>
       }
     }
   </data_table.Table>
+}
+
+view Cook(stall: Stall) {
+  <button
+    class="plain cook"
+    data-tip={stall.dish.label}
+    aria-current={game.traced == stall}
+    aria-disabled={game.phase != :planning}
+    on.click={if game.phase == :planning { outlook.choose_lamp(stall) }}
+  >
+    <Icon name={icon_of(stall.dish)} style.color={color_of(stall.dish)}/>{stall.name}
+  </button>
 }
 
 // The bar spans a stall's opening hours. It turns gold where it traded, and red where it couldn't.

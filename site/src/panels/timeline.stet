@@ -4,7 +4,7 @@ import ../outlook
 import ../rules/clock { Tick, midnight, time_text }
 
 pub view Timeline() {
-  <div class="timeline">
+  <div id="timeline" class="timeline">
     <b id="clock">{time_text(game.tick)}</b>
     <div class="slider">
       <Track/>
