@@ -125,3 +125,20 @@ pub fn red_stretches(tab: BrowserTab) -> List<(Int, Int)> {
 
   stretches
 }
+
+pub fn losses(tab: BrowserTab) -> Text { tab.texts(css(".loss text")).join(" ") }
+
+// The cables that are marked as the costliest and as the swap, or "none".
+pub fn marks(tab: BrowserTab) -> List<Text> {
+  ["costliest", "swap"].map(mark => {
+    leg = css(".leg:has(.{mark})")
+    if tab.count(leg) == 0 { return "none" }
+    tab.attribute(leg, "data-cable") else panic("each leg names its cable")
+  })
+}
+
+pub fn swap_to_thick(tab: BrowserTab, from: Post, to: Post) {
+  tab.click("Thick cable")
+  middle = from.point().toward(to.point(), 0.5)
+  click_at(tab, middle.x, middle.y)
+}

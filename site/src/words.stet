@@ -1,8 +1,11 @@
 // How the page words its figures.
 import ./rules/clock { time_text }
+import ./rules/power { one_percent }
 import ./rules/stalls { Stall }
 
 pub fn kilowatts(watts: Int) -> Text { "{(F64(watts) / 1000.0).to_fixed(1)} kW" }
+
+pub fn percent(light: Int) -> Text { "{(F64(light) / F64(one_percent)).to_fixed(1)}%" }
 
 pub fn hours(stall: Stall) -> Text { "{time_text(stall.opens)}–{time_text(stall.closes)}" }
 

@@ -17,7 +17,7 @@ pub view Cables(wires: Network) {
 }
 
 fn percent_lost(wires: Network, stalls: [Stall], tick: Tick, index: Int) -> Text {
-  "{(F64(power.loss(wires, stalls, tick, index)) / F64(power.one_percent)).to_fixed(1)}%"
+  words.percent(power.loss(wires, stalls, tick, index))
 }
 
 pub view Loads(wires: Network, stalls: [Stall], tick: Tick) {

@@ -2,12 +2,14 @@
 import browser
 import ../game
 import ../hand
+import ../outlook
 import ../rules/gardens { Post }
 import ../rules/geometry { Point }
 import ../rules/gesture { post_toward }
 import ./cables { Costs }
 import ./layout
 import ./scene { Scene }
+import ./trace_marks { TracedLosses }
 
 // The id of the pointer that's drawing. Any other finger is ignored until it's lifted.
 var drawing_pointer: Int? = none
@@ -104,6 +106,8 @@ pub view MarketMap() {
           />
         </g>
       }
+      // These come last, so that the keyboard's figures can't hide their marks.
+      if outlook.finding is some(:traced(found)) { <TracedLosses found={found}/> }
     </g>
   </svg>
 }

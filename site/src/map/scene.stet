@@ -1,12 +1,14 @@
 // Everything on the map, from the ground up.
 import ../game
 import ../hand
+import ../outlook
 import ../rules/gardens { Walkway }
 import ./cables { Cables, Chalk, Distances, Generator, Loads, Stroke }
 import ./crowd { Crowd }
 import ./ground { Ground }
 import ./lamps { Glow, GlowGradient, Lamp }
 import ./stall_picture { StallPicture }
+import ./trace_marks { TracedWay }
 
 pub view Scene() {
   live market = game.tonight.market
@@ -26,6 +28,7 @@ pub view Scene() {
     <Distances open={game.tonight.open_walkways()} wires={@wires} chalked={@chalked}/>
   }
   for now in @readings key now.stall.name { <StallPicture stall={now.stall} status={now.status}/> }
+  if outlook.finding is some(:traced(found)) { <TracedWay found={found}/> }
   <Stroke/>
   <Cables wires={@wires}/>
   for now in @readings key now.stall.name {
