@@ -80,3 +80,10 @@ aside { grid-area: aside; display: grid; align-content: start; gap: 0.6rem; padd
 @media (max-height: 359px) {
   .board { --dock-width: 12.5rem }
 }
+
+/* The map is then too narrow for the clock and the forecast to share a line, and has height to spare. */
+@media (min-width: 560px) and (max-width: 660px) and (max-height: 359px) {
+  .board { --clock-height: 3.625rem }
+  .scene :global(.timeline) { flex-wrap: wrap; justify-content: end; row-gap: 0 }
+  .scene :global(.slider) { flex-basis: 70% }
+}

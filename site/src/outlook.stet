@@ -18,6 +18,9 @@ pub live diaries: List<Diary> = if game.phase == :planning {
 pub live meals = meals_sold(@diaries, midnight)
 pub live dim_ticks = dimming.dim_ticks(@diaries)
 
+pub live next_dimming =
+  dimming.next_dimming(game.tonight.market, hand.preview.wires, @diaries, game.tick)
+
 pub live finding =
   game.traced.map(stall => trace_lamp(game.tonight.market, hand.preview, stall, game.tick))
 
@@ -28,4 +31,10 @@ pub fn choose_lamp(stall: Stall) {
   // Coming down from the clock shows as much of the board as can be seen along with the lamp.
   Window.scroll_into_view("timeline")
   Window.scroll_into_view("lamp-{stall.post.name}")
+}
+
+pub fn go_to_next_dim_lamp() {
+  next = @next_dimming else return
+  game.look_at(next.tick)
+  choose_lamp(next.stall)
 }

@@ -10,6 +10,7 @@ test "the forecast follows a stroke as it's drawn, dropped, refused or wound in"
   set_time_limit(120s)
   tab = open_tab("/")
   expect forecast(tab) == "On course for 0 of 300 meals" and red_stretches(tab) == []
+  expect tab.is_disabled("Next dim lamp")
   draw(tab, [:c2, :b2])
   expect forecast(tab) == "On course for 120 of 300 meals"
   hold(tab, [:c2, :c3, :d3])
@@ -38,6 +39,7 @@ test "the forecast is hidden during an evening, and only the evening earns a bes
   tab.click("Open the market")
   expect red_stretches(tab) == [] and not tab.is_visible("Close the trace")
   expect forecast(tab) == "" and ledger_meals(tab) == ["0/120", "0/36", "0/144"]
+  expect tab.is_disabled("Next dim lamp") and tab.count(css(".leg")) == 0
   tab.press_in("Asha", "enter")
   tab.click("Stop")
   expect not tab.is_visible("Close the trace")

@@ -7,7 +7,7 @@ const narrow = "(max-width: 640px)"
 const sideways = "(min-width: 560px) and (max-width: 1050px) and (max-height: 500px)"
 const flip = "matrix(0 1 1 0 0 0)"
 
-var is_flipped = is_upright_phone()
+pub var is_flipped = is_upright_phone()
 
 pub live size = on_screen(Point { x: gardens.width, y: gardens.height })
 pub live transform = if @is_flipped { flip } else { "" }

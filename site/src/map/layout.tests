@@ -1,5 +1,5 @@
 import test_tabs { BoundingBox, BrowserTab, css, open_blank_tab, open_tab, wait }
-import ../helpers { advice, encloses, reels, skip_evening }
+import ../helpers { advice, encloses, fundi_thinned, reels, skip_evening, store_cables }
 import ../rules/night { Day }
 import ../rules/week { night_of }
 
@@ -61,7 +61,7 @@ fn open_phone(width: Int, height: Int) -> (BrowserTab, BoundingBox) {
   (tab, BoundingBox { x: 0.0, y: 0.0, width: F64(width), height: F64(height) })
 }
 
-const controls = "#clock, .timeline input, #forecast, #mark, #advice, .toolbar button, #meals"
+const controls = "#clock, .timeline input, #forecast, #mark, .timeline button, #advice, .advice button, .toolbar button, #meals"
 
 fn expect_in_view_and_apart(screen: BoundingBox, boxes: [BoundingBox]) {
   for i, box in boxes {
@@ -70,7 +70,8 @@ fn expect_in_view_and_apart(screen: BoundingBox, boxes: [BoundingBox]) {
   }
 }
 
-// Checks the first screen, then with the longest kind of advice, and then during the evening.
+// Checks the first screen, then with the longest kind of advice, with a trace, and during the
+// evening.
 fn in_each_state(tab: BrowserTab, look: fn()) {
   look()
   way = [("d4", "d3"), ("d3", "c3"), ("c3", "c2"), ("c2", "c1"), ("c2", "b2")].map(
@@ -79,7 +80,11 @@ fn in_each_state(tab: BrowserTab, look: fn()) {
   tab.store(:unsent, "night-market-plans", `{"cables":[["sunday",[` + way.join(",") + "]]]}")
   expect advice(tab).starts_with("It's too dim for Zuhura, Khamis and Omari.")
   look()
+  tab.tap("Next dim lamp")
+  expect advice(tab).starts_with("Zuhura reads 57% at 19:30. Swap the marked 21 m")
+  look()
   tab.click("Open the market")
+  expect tab.is_disabled("Next dim lamp")
   look()
 }
 
@@ -147,6 +152,26 @@ test "choosing a name brings its lamp and the advice into view" {
     expect shown.size == 2
     expect_in_view_and_apart(screen, shown)
   }
+}
+
+test "on a phone, the next dim lamp is traced and closed from the first screen" {
+  set_time_limit(120s)
+  (width, height) = each((844, 390), (390, 664))
+  (tab, screen) = open_phone(width, height)
+  store_cables(tab, :sunday, fundi_thinned(:sunday, :a2, :a3))
+  expect tab.is_visible("On course for 942 of 978 meals") and tab.is_visible("Next dim lamp")
+  expect_in_view_and_apart(screen, tab.bounding_boxes(css("header, " + controls)))
+  tab.tap("Next dim lamp")
+  expect advice(tab).starts_with("Asha reads 69%")
+  expect_in_view_and_apart(screen, tab.bounding_boxes(css(".lamp.too_dim, " + controls)))
+  figures = tab.bounding_boxes(css(".leg rect"))
+  expect figures.size == 7
+  for reading in tab.bounding_boxes(css(".lamp text")) {
+    expect not figures.any(figure => figure.overlaps(reading))
+  }
+
+  tab.tap("Close the trace")
+  expect tab.count(css(".leg")) == 0
 }
 
 test "long results open at the top, and Enter still goes back to the cables" {

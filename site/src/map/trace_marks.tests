@@ -11,7 +11,7 @@ test "the swap is the costliest cable that the reel allows, and tracing is no st
   tab = open_tab("/")
   wire_monday_badly(tab)
   saved = tab.stored(:unsent, "night-market-plans")
-  tab.click("Juma")
+  tab.click("Next dim lamp")
   expect advice(tab)
     == "Juma reads 61% at 20:00. Swap the marked 12 m to thick for 68%, still too dim."
   expect losses(tab) == "−11.2% −10.1% −8.6% −9.4%" and marks(tab) == ["c3-c2", "west-b4"]
@@ -42,6 +42,7 @@ test "one cable can have both marks, and they move on as each swap is made" {
   expect marks(tab) == ["west-c3", "west-c3"]
   swap_to_thick(tab, :c3, :west)
   expect forecast(tab) == "On course for 144 of 300 meals" and red_stretches(tab) == []
+  expect tab.is_disabled("Next dim lamp")
   expect tab.texts(css(".lamp.trading")) == ["77%"] and marks(tab) == ["b4-b5", "none"]
 }
 

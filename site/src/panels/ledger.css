@@ -1,7 +1,7 @@
 .ledger { margin: 0; padding: 0; font-size: 0.8rem }
 .ledger :global(:is(td, th)) { height: 1.95rem; padding: 0 0.45rem; font-size: 0.8rem }
 
-.cook { display: flex; align-items: center; gap: 0.35rem; width: 100%; min-height: 1.85rem; opacity: 1 }
+.cook { display: flex; align-items: center; justify-content: start; gap: 0.35rem; width: 100%; min-height: 1.85rem; opacity: 1 }
 .cook:not([aria-disabled="true"]) { text-decoration: underline dotted var(--haze); text-underline-offset: 0.2em }
 .cook[aria-current="true"] { color: var(--lamp); text-decoration: underline 2px }
 .cook :global(svg) { flex: none; width: 1rem; height: 1rem }

@@ -30,6 +30,13 @@ input::-moz-range-thumb { width: var(--thumb); height: var(--thumb) }
 .notes { display: grid; min-width: 14.5em; line-height: 1.1; text-align: end }
 #forecast + #mark { color: var(--haze); font-size: 0.72rem }
 
+.next { flex: none; height: 1.875rem; min-height: 0; padding: 0 0.6em; font-size: inherit }
+
 @media (max-width: 640px) {
+  .notes { min-width: 14.2em; font-size: 0.7rem }
+  #forecast + #mark { font-size: inherit }
+}
+
+@media (max-width: 640px), (max-width: 1050px) and (max-height: 500px) {
   .timeline { gap: 0.5rem; padding-inline: 0.6rem; font-size: 0.75rem }
 }

@@ -1,7 +1,9 @@
 // The clock on the sea wall, which can be slid to look at any moment of the evening.
 import ../game
+import ../map/layout
 import ../outlook
 import ../rules/clock { Tick, midnight, time_text }
+import ./next_dim_lamp { NextDimLamp }
 
 pub view Timeline() {
   <div id="timeline" class="timeline">
@@ -27,6 +29,7 @@ pub view Timeline() {
       }
       <span id="mark">"Lamps must stay above " <b>"{game.tonight.market.mark}%"</b></span>
     </div>
+    if not layout.is_flipped { <NextDimLamp class="next"/> }
   </div>
 }
 

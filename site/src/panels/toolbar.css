@@ -41,6 +41,10 @@
   .toolbar { display: grid; grid-template-columns: 1fr 1fr auto; padding-block: 0.35rem }
   .reel { width: auto; min-width: 0 }
   .open { grid-column: span 2; margin: 0 }
+  .open:has(+ .next) { grid-column: auto; min-width: 0; padding-inline: 0; font-size: 0.9rem; white-space: normal }
+  .open:has(+ .next) :global(svg) { display: none }
+  #meals:has(+ .next) { grid-area: 2 / 1 / auto / span 2; margin: 0 }
+  .next { grid-area: 2 / 3; min-width: 100%; width: 3.6rem; padding: 0; font-size: 0.72rem; line-height: 1.15; white-space: normal }
 }
 
 /* On a sideways phone, the tools are in a column beside the map. */

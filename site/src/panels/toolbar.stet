@@ -1,11 +1,14 @@
 import icons { Icon }
 import ../game
 import ../hand
+import ../map/layout
 import ../rules/network { Gauge }
+import ./next_dim_lamp { NextDimLamp }
 
 pub view Toolbar() {
   <div class="toolbar" tabindex="-1">
     if game.phase == :planning { <PlanningTools/> } else { <EveningTools/> }
+    if layout.is_flipped { <NextDimLamp class="tool next"/> }
   </div>
 }
 

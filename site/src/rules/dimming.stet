@@ -1,6 +1,8 @@
 // When in an evening the lamps are too dim, and when they go dim.
 import ./clock { Tick, midnight }
-import ./evening { Diary }
+import ./evening { Diary, Market }
+import ./network { Network }
+import ./power
 import ./stalls { Stall }
 
 // A stall that's closed or has no power isn't dim, and nor is any before 18:00.
@@ -56,4 +58,39 @@ pub fn first_dimming(diaries: [Diary], start: Size = 0) -> Tick? {
   }
 
   none
+}
+
+pub data Dimming { tick: Tick, stall: Stall }
+
+// How far the clock has to go from `now` to get to `tick`. To come back to `now` is a whole turn.
+spec fn ticks_ahead(now: Int, tick: Int) -> Int {
+  if tick > now { tick - now } else { midnight - now + tick }
+}
+
+// The next time after `now` that a lamp goes dim, and the dimmest of those that go dim then.
+pub fn next_dimming(market: Market, wires: Network, diaries: [Diary], now: Tick) -> Dimming? {
+  claim if result is some(next) {
+    any diary in diaries { diary.stall == next.stall and turns_dim(diary, next.tick) }
+  }
+
+  // No lamp that goes dim is passed over.
+  claim every moment in 0..midnight {
+    every diary in diaries {
+      if turns_dim(diary, moment) {
+        result is some(next) and ticks_ahead(now, next.tick) <= ticks_ahead(now, moment)
+      }
+    }
+  }
+
+  claim every diary in diaries {
+    if result is some(next) and turns_dim(diary, next.tick) {
+      chosen = power.light_at(wires, market.stalls, next.tick, next.stall.post)
+      other = power.light_at(wires, market.stalls, next.tick, diary.stall.post)
+      chosen < other or (chosen == other and next.stall.name <= diary.stall.name)
+    }
+  }
+
+  tick = try (first_dimming(diaries, start: now + 1) else first_dimming(diaries))
+  stalls = going_dim(diaries, tick)
+  Dimming { tick, stall: try stalls.min_by(stall => (market.lamp(wires, stall, tick), stall.name)) }
 }

@@ -32,3 +32,13 @@ test "a lamp can go dim as the market opens" {
   expect first_dimming(diaries) == 0 and names_going_dim(diaries, 0) == ["Hamisi"]
   expect dim_ticks(diaries).size == 18 and dim_ticks(diaries).last() == 17
 }
+
+test "of lamps that are equally dim, the first in the alphabet is next" {
+  monday = night_of(:monday)
+  juma = monday.market.stalls[2]
+  names = each(["Zawadi", "Bakari", "Musa"], ["Bakari", "Musa", "Zawadi"])
+  market = Market { stalls: names.map(name => Stall { ..juma, name }), mark: 70 }
+  wires = monday.plan_with(thin_along([:c2, :c3, :west, :b4, :b5])).wires
+  next = next_dimming(market, wires, market.diaries(wires), each(0, 11, 12, 36))
+  expect next?.tick == 12 and next?.stall.name == "Bakari"
+}
