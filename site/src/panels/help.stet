@@ -42,6 +42,17 @@ view Instructions(on.close) {
       "That's the white notch on its ring. Slide the clock to see each hour before you open."
     </p>
     <p>
+      <b>"The forecast says what your cables will sell. "</b>
+      "The table has each stall's meals, and a bar that's gold while it trades and red while it "
+      "can't. The clock's track is red while some lamp is too dim."
+    </p>
+    <p>
+      <b>"Trace a lamp to see where its light goes. "</b>
+      "Press “Next dim lamp”, or choose a stall's name in the table. Each cable on its way shows "
+      "the light that it takes. A triangle marks the costliest, and stripes mark the best swap to "
+      "thick. The cross by the advice closes the trace, and so does Escape."
+    </p>
+    <p>
       <b>"Changing your mind is free. "</b>
       "Click a cable with the other reel to swap it, or wind it in to get it back."
     </p>

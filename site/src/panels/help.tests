@@ -7,6 +7,7 @@ test "the instructions open and close" {
   tab = open_tab("/")
   tab.click("How to play")
   expect tab.is_visible("Got it")
+  expect tab.has_text(css("dialog"), "forecast") and tab.has_text(css("dialog"), "Next dim lamp")
   tab.press("escape")
   expect not tab.is_visible("Got it")
 }
