@@ -102,9 +102,8 @@ fn next_step() -> Text {
 }
 
 fn other_hours() -> Text {
-  tick = first_dimming(outlook.diaries) else {
-    return "Every open stall is bright. All stay bright all evening, so open the market."
-  }
+  tick = first_dimming(outlook.diaries)
+    else return "Every open stall is bright. All stay bright all evening, so open the market."
 
   names = going_dim(outlook.diaries, tick).map(stall => stall.name)
   who = words.listed(names) else panic("some lamp goes dim then")

@@ -160,6 +160,14 @@ proof fn stays_whole(cut: Walkway, side: [Post], branch: [Post], before: [Int], 
 
 pub fn Network.set_gauge(edit self, index: Int, gauge: Gauge) { @cables[index].gauge = gauge }
 
+pub fn Network.with_gauge(self, index: Int, gauge: Gauge) -> Network {
+  require 0 <= index < @cables.size
+
+  var swapped = self
+  swapped.set_gauge(index, gauge)
+  swapped
+}
+
 // A new cable mustn't cross into another's far side. Where it would, its whole branch changes
 // sides.
 fn clear_of(walkway: Walkway, side: [Post], branch: [Post]) -> List<Post> {

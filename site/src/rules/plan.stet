@@ -298,3 +298,20 @@ pub proof fn can_be_laid_again(cables: [Cable], reels: Reels, at: Int) {
     part_is_shorter(cables, at + 1, :thin)  // The same goes for the other reel.
   }
 }
+
+// A stroke over a single cable changes only its gauge, and is accepted just when the reel allows.
+pub proof fn swaps_one(laid: Plan, index: Int, gauge: Gauge) {
+  require 0 <= index < laid.wires.cables.size
+
+  spec cable = laid.wires.cables[index]
+  spec outcome = laid.after(:reel(gauge), [cable.walkway])
+  spec swapped = laid.wires.with_gauge(index, gauge).cables
+  claim (outcome is :accepted(_))
+    == (cable.gauge == gauge or cable.walkway.meters <= laid.left(gauge))
+  claim if outcome is :accepted(next) {
+    next.wires.cables == swapped and next.wires.generator == laid.wires.generator
+  }
+
+  closed_no_loop(laid.wires, laid.wires.cables, [cable.walkway])
+  prove with_stroke(laid.wires.cables, [cable.walkway], gauge) == swapped
+}

@@ -18,7 +18,7 @@ spec fn open_watts_beyond(wires: Network, stalls: [Stall], tick: Int, index: Int
     .sum(stall => Int(stall.dish.watts))
 }
 
-spec fn light_lost_in(wires: Network, stalls: [Stall], tick: Int, index: Int) -> Int {
+pub spec fn light_lost_in(wires: Network, stalls: [Stall], tick: Int, index: Int) -> Int {
   require 0 <= index < wires.cables.size
 
   per_meter = if wires.cables[index].gauge == :thin { 4 } else { 1 }
