@@ -77,6 +77,12 @@ test "a plan that's bright at the rush is told who goes dim at another hour" {
   expect forecast(tab) == "On course for 942 of 978 meals" and red_stretches(tab) == [(9, 18)]
 }
 
+test "the advice names all who go dim at the earliest time" {
+  tab = open_with(:saturday, fundi_thinned(:saturday, :a3, :a4))
+  tab.type("Time of evening", each("0", "8"))
+  expect advice(tab) == "Every open stall is bright now, but Babu and Ali go dim at 19:30."
+}
+
 test "a trace says that a stall has no power, or that it's closed, and follows the clock" {
   tab = open_with(:monday, thin_along([:b2, :c2, :c3, :d3]))
   if each(true, false) { tab.click("Juma") } else { tab.press_in("Juma", "enter") }
@@ -93,9 +99,6 @@ type Ending = button | escape | another_night | reload
 test "a trace ends by its button, by Escape or with the night, and isn't saved" {
   tab = open_with(:monday, thin_along([:c2, :b2]))
   tab.click("Juma")
-
-  // The name's tooltip is showing by now, and mustn't take the Escape for itself.
-  wait(1s)
   expect tab.is_visible("Close the trace")
   match each(Ending.all) {
     :button => tab.click("Close the trace")
