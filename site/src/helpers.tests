@@ -85,6 +85,10 @@ pub fn thin_along(posts: [Post]) -> List<Cable> {
   walkways_along(posts).map(walkway => Cable { walkway, gauge: :thin })
 }
 
+pub fn thick_along(posts: [Post]) -> List<Cable> {
+  walkways_along(posts).map(walkway => Cable { walkway, gauge: :thick })
+}
+
 // The fundi's cables, with the one between these posts swapped to thin.
 pub fn fundi_thinned(day: Day, from: Post, to: Post) -> List<Cable> {
   night_of(day).fundi_cables.map(cable => {
