@@ -1,9 +1,10 @@
 // The player's hand: the tool that it holds, and the stroke that it's making.
 import ./game
+import ./rules/connecting { connection_to }
 import ./rules/geometry { Point }
 import ./rules/gesture { Gesture, Target, obstacle_at }
 import ./rules/night { Obstacle }
-import ./rules/plan { Refusal, Tool }
+import ./rules/plan { Outcome, Refusal, Tool }
 
 pub var tool = Tool.reel(:thin)
 var motion = Gesture.idle
@@ -23,6 +24,10 @@ live outcome = game.laid.after(@tool, @stroke)
 // The page shows the plan as it would be if the stroke ended now.
 pub live preview = if @outcome is :accepted(next) { next } else { game.laid }
 pub live refusal: Refusal? = if @outcome is :refused(why) { why } else { @last_refusal }
+
+// What would bring power to the traced stall. This goes by the cables that are laid, and not by the
+// preview, since connecting drops the stroke.
+pub live connection = connection_to(@open, game.laid, (try game.traced).post)
 
 task let_go_on_change {
   restart on game.day, game.phase, game.laid
@@ -56,12 +61,21 @@ pub fn move(point: Point) {
 }
 
 pub fn release() {
-  match @outcome {
+  settle(@outcome)
+  @motion = @motion.released()
+}
+
+pub fn connect() {
+  offer = @connection else return
+  cancel()
+  settle(offer.outcome)
+}
+
+fn settle(ending: Outcome) {
+  match ending {
     :accepted(next) => game.adopt(next)
     :refused(why) => @last_refusal = why
   }
-
-  @motion = @motion.released()
 }
 
 pub fn cancel() {

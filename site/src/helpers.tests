@@ -31,6 +31,9 @@ pub fn reels(tab: BrowserTab) -> List<Int> {
 
 pub fn advice(tab: BrowserTab) -> Text { tab.texts(css("#advice")).join("") }
 
+// What the button that connects a stall says, or nothing if it isn't there.
+pub fn offer(tab: BrowserTab) -> Text { tab.texts(css(".connect")).join("") }
+
 // This allows for the browser's rounding.
 pub fn encloses(outer: BoundingBox, inner: BoundingBox) -> Bool {
   inner.x > outer.x - 0.1

@@ -19,6 +19,8 @@ p {
 
 button { flex: none; width: 2.75rem; height: auto; min-height: 0; color: var(--cream) }
 
+.connect { width: auto; padding: 0 0.6em; border: 2px solid var(--gauge); background: var(--panel); font-size: inherit }
+
 .refused { background: #8c1f35 }
 
 @container (max-width: 42rem) {

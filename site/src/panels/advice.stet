@@ -114,6 +114,9 @@ fn other_hours() -> Text {
 pub view Advice() {
   <div class="advice" class.refused={hand.refusal is not none} tabindex="-1">
     <p id="advice" role="status">{@advice}</p>
+    if hand.connection is some(offer) {
+      <button class="connect thin" on.click={hand.connect()}>"Connect ({offer.meters} m)"</button>
+    }
     if game.traced is not none {
       <button class="ghost icon" aria-label="Close the trace" on.click={game.end_trace()}>
         <Icon name={icons.x}/>

@@ -53,6 +53,11 @@ view Instructions(on.close) {
       "thick. The cross by the advice closes the trace, and so does Escape."
     </p>
     <p>
+      <b>"Connect a stall with one press. "</b>
+      "Choose the name of a stall that has no power, and press “Connect” by the advice. That lays "
+      "thin cable by the shortest way from the nearest post with power. One Undo takes it all back."
+    </p>
+    <p>
       <b>"Changing your mind is free. "</b>
       "Click a cable with the other reel to swap it, or wind it in to get it back."
     </p>

@@ -8,6 +8,7 @@ test "the instructions open and close" {
   tab.click("How to play")
   expect tab.is_visible("Got it")
   expect tab.has_text(css("dialog"), "forecast") and tab.has_text(css("dialog"), "Next dim lamp")
+  expect tab.has_text(css("dialog"), "press “Connect”")
   tab.press("escape")
   expect not tab.is_visible("Got it")
 }

@@ -1,0 +1,146 @@
+import test_tabs { BrowserTab, css, open_tab }
+import ./helpers {
+  advice, draw, forecast, hold, offer, open_with, point_at, reels, skip_evening, store_cables,
+  thick_along, thin_along,
+}
+import ./map/layout { path_along }
+import ./rules/network { Cable }
+
+with test_tabs
+
+// Whether the map shows just these cables, each in its gauge.
+fn shows(tab: BrowserTab, cables: [Cable]) -> Bool {
+  tab.count(css(".cable")) == cables.size and cables.all(cable => {
+    tab.count(css(".cable.{cable.gauge.name} .core[d='{path_along([cable.walkway])}']")) == 1
+  })
+}
+
+test "one press connects a stall, as one step for Undo, and is saved" {
+  tab = open_tab("/")
+  expect offer(tab) == ""
+  tab.click("Juma")
+  expect advice(tab) == "Juma has no power."
+  tab.click("Connect (53 m)")
+  cables = thin_along([:c2, :c3, :west, :b4, :b5])
+  expect shows(tab, cables) and reels(tab) == [30, 27] and offer(tab) == ""
+  expect advice(tab)
+    == "Juma reads 62% at 20:00. Swap the marked 14 m to thick for 70%, still too dim."
+  tab.click("Undo")
+  expect shows(tab, []) and offer(tab) == "Connect (53 m)" and tab.is_disabled("Undo")
+  tab.click("Redo")
+  expect shows(tab, cables)
+  tab.reload()
+  expect shows(tab, cables)
+}
+
+test "connecting lays thin cable with the thick reel in hand, and can win a night" {
+  set_time_limit(120s)
+  tab = open_tab("/")
+  tab.click("Thick cable")
+  draw(tab, [:c2, :c3, :west])
+  for (name, meters, meals) in [("Juma", 25, 144), ("Babu", 17, 180), ("Asha", 18, 300)] {
+    tab.click(name)
+    tab.click("Connect ({meters} m)")
+    expect forecast(tab) == "On course for {meals} of 300 meals"
+  }
+
+  branches = thin_along([:west, :b4, :b5]) + thin_along([:c3, :d3]) + thin_along([:c2, :b2])
+  expect shows(tab, thick_along([:c2, :c3, :west]) + branches) and reels(tab) == [2, 20]
+  expect tab.attribute("Thick cable", "aria-pressed") == "true"
+  skip_evening(tab)
+  expect tab.texts(css(".takings .figure")) == ["300", "88 m"]
+  expect tab.count(css(".prize .lit")) == 3
+}
+
+test "connecting fills just the gap before a branch that's cut off" {
+  cables = thin_along([:c2, :c3]) + thick_along([:west, :b4, :b5])
+  tab = open_with(:monday, cables)
+  tab.click("Juma")
+  tab.click("Connect (14 m)")
+  expect shows(tab, cables + thin_along([:c3, :west])) and reels(tab) == [5, 52]
+  expect advice(tab).starts_with("Juma reads 76% at 20:00.")
+}
+
+test "the keyboard connects a stall that's closed, and keeps the clock and the winder" {
+  tab = open_with(:thursday, [])
+  tab.type("Time of evening", "0")
+  tab.click("Wind in")
+  tab.click("Omari")
+  expect advice(tab) == "Omari is closed at 18:00."
+  tab.press_in("Connect (46 m)", each("enter", "space"))
+  expect shows(tab, thin_along([:b1, :c1, :c2, :c3])) and offer(tab) == ""
+  expect tab.texts(css("#clock")) == ["18:00"] and forecast(tab) == "On course for 90 of 486 meals"
+  expect tab.attribute("Wind in", "aria-pressed") == "true" and tab.is_focused(css(".advice"))
+  tab.type("Time of evening", "18")
+  expect advice(tab).starts_with("Omari reads 75% at 21:00.")
+}
+
+test "the button follows the stall and the cables, and goes with the trace" {
+  set_time_limit(120s)
+  trunk = thick_along([:d4, :c5, :east, :b6])
+  tab = open_with(:tuesday, trunk)
+  for (name, meters) in [("Hamisi", 24), ("Juma", 15), ("Ali", 16)] {
+    tab.click(name)
+    expect offer(tab) == "Connect ({meters} m)" and shows(tab, trunk)
+  }
+
+  draw(tab, [:b6, :a6])
+  expect offer(tab) == ""
+  tab.click("Undo")
+  expect offer(tab) == "Connect (16 m)"
+  tab.click(each("Close the trace", "Open the market"))
+  expect offer(tab) == "" and shows(tab, trunk)
+}
+
+test "connecting drops a half-made stroke" {
+  tab = open_tab("/")
+  tab.click("Asha")
+  draw(tab, [:c2])
+  point_at(tab, :c3)
+  expect reels(tab) == [30, 66]
+  tab.click("Connect (18 m)")
+  expect shows(tab, thin_along([:c2, :b2])) and reels(tab) == [30, 62]
+  expect tab.count(css(".stroke")) == 0
+}
+
+test "the button takes no notice of a drag, which lays nothing if it's let go afterwards" {
+  tab = open_tab("/")
+  tab.click("Juma")
+  hold(tab, [:c2, :b2, :b3, :west, :b4, :b5])
+  expect advice(tab).starts_with("Juma reads") and offer(tab) == "Connect (53 m)"
+  tab.press_in("Connect (53 m)", "enter")
+  tab.pointer_up()
+  expect shows(tab, thin_along([:c2, :c3, :west, :b4, :b5]))
+}
+
+test "a connection that the thin reel can't pay for says so, and only drops the stroke" {
+  cables = thin_along([:c2, :d2, :d1, :c1])
+  tab = open_with(:monday, cables)
+  tab.click("Juma")
+  tab.press_in(css("#map"), "enter")
+  tab.click("Connect (53 m)")
+  expect advice(tab) == "The thin reel is 21 m short of that, so none is laid."
+  expect shows(tab, cables) and tab.count(css(".stroke")) == 0 and tab.is_disabled("Undo")
+  expect offer(tab) == "Connect (53 m)"
+  tab.click("Asha")
+  tab.click("Connect (18 m)")
+  expect advice(tab).starts_with("Asha reads 93%")
+}
+
+test "a connection that would close a loop shows the loop, and lays nothing" {
+  cables = thin_along([:b4, :a4, :a5]) + thick_along([:a5, :b5])
+  tab = open_with(:monday, cables)
+  tab.click("Juma")
+  tab.click("Connect (53 m)")
+  expect advice(tab) == "That would close a loop, so it's refused and costs no cable."
+  expect shows(tab, cables) and tab.count(css(".ring")) == 1 and tab.is_disabled("Undo")
+}
+
+test "a connection starts from the cables that another tab has laid" {
+  tab = open_tab("/")
+  tab.click("Juma")
+  trunk = thick_along([:c2, :c3, :west])
+  store_cables(tab, :monday, trunk)
+  tab.click("Connect (25 m)")
+  expect shows(tab, trunk + thin_along([:west, :b4, :b5]))
+}
