@@ -1,5 +1,7 @@
 import test_tabs { BoundingBox, BrowserTab, css, open_blank_tab, open_tab, wait }
-import ../helpers { advice, encloses, fundi_thinned, reels, skip_evening, store_cables }
+import ../helpers {
+  advice, encloses, forecast, fundi_thinned, offer, reels, skip_evening, store_cables, thin_along,
+}
 import ../rules/night { Day }
 import ../rules/week { night_of }
 
@@ -70,10 +72,30 @@ fn expect_in_view_and_apart(screen: BoundingBox, boxes: [BoundingBox]) {
   }
 }
 
-// Checks the first screen, then with the longest kind of advice, with a trace, and during the
-// evening.
+// Choosing a name scrolls the page, and so does moving the keyboard's cursor.
+fn scroll_to_top(tab: BrowserTab) {
+  tab.scroll_by(css("#advice"), 0.0, -2000.0)
+  wait(1s)
+}
+
+// Checks the first screen, then with "Connect" beside short advice and long, with the longest kind
+// of advice, with a trace, and during the evening.
 fn in_each_state(tab: BrowserTab, look: fn()) {
   look()
+  tab.tap("Khamis")
+  scroll_to_top(tab)
+  expect advice(tab) == "Khamis has no power." and offer(tab) == "Connect (38 m)"
+  look()
+
+  // These keys begin a stroke from the generator to Khamis.
+  is_upright = tab.attribute(css("#map"), "viewBox") == "0 0 616 1120"
+  keys = if is_upright { ["enter", "up", "left"] } else { ["enter", "left", "up"] }
+  for key in keys { tab.press_in(css("#map"), key) }
+  scroll_to_top(tab)
+  expect advice(tab).ends_with("bright enough.") and offer(tab) == "Connect (38 m)"
+  look()
+  tab.press("escape")
+  tab.tap("Close the trace")
   way = [("d4", "d3"), ("d3", "c3"), ("c3", "c2"), ("c2", "c1"), ("c2", "b2")].map(
     ((from, to)) => `{"gauge":"thin","from":"` + from + `","to":"` + to + `"}`
   )
@@ -89,6 +111,7 @@ fn in_each_state(tab: BrowserTab, look: fn()) {
 }
 
 test "an upright phone shows 400 px of the map, with the controls" {
+  set_time_limit(120s)
   (tab, screen) = open_phone(390, 664)
   in_each_state(tab, () => {
     map = tab.bounding_box(css("#map"))
@@ -172,6 +195,25 @@ test "on a phone, the next dim lamp is traced and closed from the first screen" 
 
   tab.tap("Close the trace")
   expect tab.count(css(".leg")) == 0
+}
+
+test "on a phone, a stall is connected with one tap, and a second tap changes nothing" {
+  set_time_limit(120s)
+  (width, height) = each((390, 664), (844, 390))
+  (tab, screen) = open_phone(width, height)
+  branch = thin_along([:a6, :a7, :a8])
+  store_cables(tab, :sunday, night_of(:sunday).fundi_cables.filter(cable => not branch.has(cable)))
+  tab.tap("Ali")
+  expect advice(tab) == "Ali has no power." and forecast(tab) == "On course for 918 of 978 meals"
+  shown = tab.bounding_boxes(css("#advice, .advice button, .lamp[data-stall=Ali]"))
+  expect shown.size == 4 and not tab.overflows_horizontally(css("html, #advice, .connect"))
+  expect_in_view_and_apart(screen, shown)
+  button = tab.bounding_box("Connect (28 m)")
+  expect button.width >= 44.0 and button.height >= 36.0
+  tab.tap("Connect (28 m)")
+  expect advice(tab).starts_with("Ali reads 79% at 21:00.")
+  expect forecast(tab) == "On course for 978 of 978 meals"
+  expect not tab.bounding_boxes(css(".dock button")).any(other => other.overlaps(button))
 }
 
 test "long results open at the top, and Enter still goes back to the cables" {

@@ -20,15 +20,30 @@ p {
 button { flex: none; width: 2.75rem; height: auto; min-height: 0; color: var(--cream) }
 
 .connect { width: auto; padding: 0 0.6em; border: 2px solid var(--gauge); background: var(--panel); font-size: inherit }
+.meters { white-space: nowrap }
 
 .refused { background: #8c1f35 }
 
 @container (max-width: 42rem) {
   .advice { min-height: 2.6rem; font-size: 0.8rem }
+
+  /* The button takes two lines, and the advice beside it up to three, without growing over the map. */
+  .connect { width: min-content; line-height: 1.15; white-space: normal }
+  p:has(+ .connect) { padding: 0.1rem 0.4rem; line-height: 1.1 }
 }
 
 @media (min-width: 560px) and (max-width: 1050px) and (max-height: 500px) {
-  .advice { flex-direction: column; border-radius: 14px; font-size: clamp(0.7rem, 7cqw, 0.9rem) }
-  p { padding-inline: 0.4rem }
-  button { flex: 0 1 2.25rem; width: 100% }
+  .advice {
+    display: grid;
+    grid-template: 1fr / 1fr auto;
+    grid-auto-rows: minmax(0, 2.25rem);
+    border-radius: 14px;
+    font-size: clamp(0.7rem, 7cqw, 0.9rem);
+  }
+
+  p { grid-column: span 2; padding-inline: 0.4rem }
+
+  /* The cross keeps to its corner, so that a second tap on "Connect" can't close the trace. */
+  button { grid-column: 2 }
+  .connect { grid-column: 1; width: auto }
 }

@@ -115,7 +115,9 @@ pub view Advice() {
   <div class="advice" class.refused={hand.refusal is not none} tabindex="-1">
     <p id="advice" role="status">{@advice}</p>
     if hand.connection is some(offer) {
-      <button class="connect thin" on.click={hand.connect()}>"Connect ({offer.meters} m)"</button>
+      <button class="connect thin" on.click={hand.connect()}>
+        <span>"Connect " <span class="meters">"({offer.meters} m)"</span></span>
+      </button>
     }
     if game.traced is not none {
       <button class="ghost icon" aria-label="Close the trace" on.click={game.end_trace()}>
