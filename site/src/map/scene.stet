@@ -8,7 +8,7 @@ import ./crowd { Crowd }
 import ./ground { Ground }
 import ./lamps { Glow, GlowGradient, Lamp }
 import ./stall_picture { StallPicture }
-import ./trace_marks { TracedWay }
+import ./trace_marks { TracedWay, hangs_over_name }
 
 pub view Scene() {
   live market = game.tonight.market
@@ -27,7 +27,10 @@ pub view Scene() {
   if game.phase == :planning {
     <Distances open={game.tonight.open_walkways()} wires={@wires} chalked={@chalked}/>
   }
-  for now in @readings key now.stall.name { <StallPicture stall={now.stall} status={now.status}/> }
+  for now in @readings key now.stall.name {
+    is_name_lowered = outlook.finding is some(:traced(found)) and hangs_over_name(found, now.stall)
+    <StallPicture stall={now.stall} status={now.status} is_name_lowered={is_name_lowered}/>
+  }
   if outlook.finding is some(:traced(found)) { <TracedWay found={found}/> }
   <Stroke/>
   <Cables wires={@wires}/>

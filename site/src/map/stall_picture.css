@@ -1,6 +1,7 @@
 .inside { fill: #45406a; stroke: #2a1c1c; stroke-width: 3; transition: fill 0.3s }
 .counter { fill: #221a2c; stroke: #5c4a58; stroke-width: 1.5 }
 .awning { opacity: 0.8 }
+.signboard { fill: var(--night) }
 .dish { color: #c4bfe4 }
 
 text { fill: var(--cream) }

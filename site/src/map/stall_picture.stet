@@ -23,7 +23,8 @@ pub table icon_of(dish: Dish) -> icons.Drawing {
   :seafood => icons.fish
 }
 
-pub view StallPicture(stall: Stall, status: Status) {
+// A lowered name is on a board across the awning, out of the way of a trace's figures.
+pub view StallPicture(stall: Stall, status: Status, is_name_lowered: Bool) {
   <At point={stall.point()}>
     <g class="stall {status.name}" data-stall={stall.name} style.color={color_of(stall.dish)}>
       <title>{stall.dish.label}</title>
@@ -35,7 +36,12 @@ pub view StallPicture(stall: Stall, status: Status) {
       </g>
       <g class="dish" transform="translate(4 -12)"><Icon name={icon_of(stall.dish)}/></g>
       <Awning/>
-      <text class="name" y="-39">{stall.name}</text>
+      if is_name_lowered {
+        <rect class="signboard" x="-35" y="-29" width="70" height="20" rx="4"/>
+      }
+      <text class="name" y={if is_name_lowered { -14 } else { -39 }}>
+        {stall.name}
+      </text>
       <rect class="counter" x="-47" y="13" width="94" height="38" rx="5"/>
       <text class="draw" y="30">{words.kilowatts(stall.dish.watts)}</text>
       <text class="hours" y="45">{words.hours(stall)}</text>

@@ -1,13 +1,23 @@
 // What the map shows of a trace.
+import ../rules/geometry { Point }
+import ../rules/stalls { Stall }
 import ../rules/tracing { Trace }
 import ../words
-import ./layout { At, path_along }
+import ./layout { At, on_screen, path_along }
 
 // This goes under the cables, so that their gauges still show.
 pub view TracedWay(found: Trace) {
   <path class="way" d={path_along(found.way.map(leg => leg.cable.walkway))}/>
   if found.remedy is :swap(walkway, _) { <path class="stripes" d={path_along([walkway])}/> }
 }
+
+// Whether one of the losses hangs where the stall's name usually is, above its awning.
+pub fn hangs_over_name(found: Trace, stall: Stall) -> Bool {
+  found.way.any(leg => is_above_name(on_screen(leg.cable.walkway.middle().minus(stall.point()))))
+}
+
+// `middle` is the middle of a cable, measured on the screen from the middle of a stall.
+fn is_above_name(middle: Point) -> Bool { middle.x.abs() < 70.0 and -85.0 < middle.y < -45.0 }
 
 // Each loss hangs below its cable's load, and the swap's tag stands above it.
 pub view TracedLosses(found: Trace) {

@@ -1,8 +1,11 @@
-import test_tabs { css, open_tab }
+import test_tabs { BoundingBox, BrowserTab, css, open_tab, wait }
 import ../helpers {
-  advice, forecast, losses, marks, open_with, red_stretches, reels, swap_to_thick, thin_along,
-  wire_monday_badly,
+  advice, forecast, fundi_thinned, losses, marks, open_with, red_stretches, reels, swap_to_thick,
+  thin_along, wire_monday_badly,
 }
+import ../rules/gardens { Post }
+import ../rules/night { Day }
+import ../rules/week { night_of }
 
 with test_tabs
 
@@ -53,4 +56,85 @@ test "a stall that's closed or has no power gets no marks" {
   expect tab.count(drawn) == 6
   if each(true, false) { tab.type("Time of evening", "11") } else { tab.click("Babu") }
   expect tab.count(drawn) == 0
+}
+
+fn lowered_names(tab: BrowserTab) -> List<Text> { tab.texts(css(".signboard + .name")) }
+
+fn expect_names_and_figures_apart(tab: BrowserTab) {
+  figures = tab.bounding_boxes(css(".leg rect"))
+  for name in tab.bounding_boxes(css(".stall .name")) {
+    expect not figures.any(figure => figure.overlaps(name))
+  }
+}
+
+test "a name moves out from under a trace's figure, and goes back when the trace is closed" {
+  tab = open_with(:wednesday, thin_along([:d1, :d2, :d3, :c3, :c2, :b2, :b3, :a3, :a4]))
+  tab.resize(1280, 800)
+  places = tab.bounding_boxes(css(".stall .name"))
+  tab.click("Zuhura")
+  expect losses(tab).ends_with("−3.4%") and lowered_names(tab) == ["Zuhura", "Omari"]
+  expect_names_and_figures_apart(tab)
+  tab.click("Close the trace")
+  expect lowered_names(tab) == [] and tab.bounding_boxes(css(".stall .name")) == places
+}
+
+test "names that were clear of a trace move when the map is turned on its side" {
+  tab = open_with(:sunday, fundi_thinned(:sunday, :a2, :a3))
+  tab.type("Time of evening", "9")
+  tab.click("Asha")
+  expect losses(tab) != "" and lowered_names(tab) == []
+  tab.resize(390, 664)
+  wait(100ms)
+  expect losses(tab).contains("−6.1% −2.5% −2.2%") and lowered_names(tab) == ["Khamis", "Omari"]
+  expect_names_and_figures_apart(tab)
+}
+
+// A box as the browser drew it, in the map's units and measured from `origin`.
+fn measured(tab: BrowserTab, box: BoundingBox, origin: Point) -> BoundingBox {
+  map = tab.bounding_box(css("#map"))
+  scale = 1120.0 / max(map.width, map.height)
+  BoundingBox {
+    x: (box.x - map.x) * scale - origin.x,
+    y: (box.y - map.y) * scale - origin.y,
+    width: box.width * scale,
+    height: box.height * scale,
+  }
+}
+
+fn moved(box: BoundingBox, by: Point) -> BoundingBox {
+  BoundingBox { ..box, x: box.x + by.x, y: box.y + by.y }
+}
+
+// This measures one cable's marks and one lowered name in the browser, and then tries them all over
+// the map. It takes the widest marks, and the whole board for a name.
+test "no walkway's marks can hide any stall's name, on any night and either way up" {
+  tab = open_with(:wednesday, thin_along([:d1, :c2, :b2, :b3, :a3, :a4]))
+  zuhura = night_of(:wednesday).market.stalls[2]
+  name = css(".stall[data-stall=Zuhura] .name")
+  usual = measured(tab, tab.bounding_box(name), zuhura.point())
+  tab.click("Zuhura")
+  lowered = measured(tab, tab.bounding_box(name), zuhura.point())
+  board = measured(tab, tab.bounding_box(css("[data-stall=Zuhura] .signboard")), zuhura.point())
+  tags = tab.bounding_boxes(css(".leg[data-cable=d1-c2] rect")).map(box => {
+    measured(tab, box, Post.d1.point().toward(Post.c2.point(), 0.5))
+  })
+
+  expect tags.size == 2 and marks(tab) == ["d1-c2", "d1-c2"]
+  for day in Day.all {
+    for stall in night_of(day).market.stalls {
+      offsets = night_of(day).open_walkways().map(walkway => walkway.middle().minus(stall.point()))
+      for middles in [offsets, offsets.map(offset => Point { x: offset.y, y: offset.x })] {
+        can_be_lowered = middles.any(middle => is_above_name(middle))
+        for middle in middles {
+          is_clear_of = [usual, lowered].map(place => {
+            box = BoundingBox { ..place, x: board.x, width: board.width }
+            not tags.any(tag => moved(tag, middle).overlaps(box))
+          })
+
+          expect is_clear_of[0] or is_above_name(middle)
+          expect is_clear_of[1] or not can_be_lowered
+        }
+      }
+    }
+  }
 }
