@@ -1,23 +1,87 @@
 // The thin cable that would bring power to a post by the shortest way.
-import ./gardens { Post, Walkway, shortest_route, walkways_along }
-import ./plan { Outcome, Plan }
+import ./gardens { Post, Walkway, has_no_repeats, shortest_route, walkways_along }
+import ./network { Network, is_sealed }
+import ./plan { Outcome, Plan, covers, length_laid, only_adds, with_stroke }
 
 // `meters` counts just the new cable. `outcome` is what would come of laying it.
 pub data Connection { meters: Int, outcome: Outcome }
 
 // There's none if the post has power already, or if no way leads to it.
 pub fn connection_to(open: [Walkway], laid: Plan, goal: Post) -> Connection? {
+  spec before = laid.wires.cables
+  claim if laid.wires.is_powered(goal) { result is none }
+
+  // No cable is taken up or swapped, and what's added is just the meters given, all of it thin.
+  claim if result is some(offer) and offer.outcome is :accepted(next) {
+    next.wires.cables.size >= before.size
+      and next.wires.cables[..before.size] == before
+      and length_laid(next.wires.cables, :thin) == length_laid(before, :thin) + offer.meters
+      and length_laid(next.wires.cables, :thick) == length_laid(before, :thick)
+  }
+
+  // The player doesn't pay for cable that leaves the lamp without power.
+  claim if result is some(offer) and offer.outcome is :accepted(next) {
+    next.wires.is_powered(goal)
+  }
+
+  // Only the thin reel can run out, and by just what it lacks of the meters given.
+  claim if result is some(offer) and offer.outcome is :refused(:runs_out(reel, missing)) {
+    reel == :thin and missing > 0 and missing == offer.meters - laid.left(:thin)
+  }
+
   if laid.wires.is_powered(goal) { return none }
-  way = try way_from_power(open, laid, goal)
+  route = try route_from_power(open, laid.wires, goal)
+  way = walkways_along(route)
   gaps = way.filter(walkway => laid.wires.index_of(walkway) is none)
-  Connection { meters: length_of(gaps), outcome: laid.after(:reel(:thin), gaps) }
+  outcome = laid.after(:reel(:thin), gaps)
+
+  prove has_no_repeats(way)
+  proof only_adds(before, gaps, :thin)
+  spec wanted = with_stroke(before, gaps, :thin)
+  prove length_laid(wanted, :thick) == length_laid(before, :thick)
+  prove length_laid(wanted, :thin) == length_laid(before, :thin) + length_of(gaps)
+  prove if outcome is :accepted(next) { next.wires.is_powered(goal) } by {
+    if outcome is :accepted(next) {
+      keeps_power(laid.wires, next.wires, route[0])
+      carries_power(next.wires, route, way, way.size)
+    }
+  }
+
+  Connection { meters: length_of(gaps), outcome }
 }
 
 // Of posts that are equally near, this starts from the first on the map.
-fn way_from_power(open: [Walkway], laid: Plan, goal: Post) -> List<Walkway>? {
-  powered = Post.all.filter(post => laid.wires.is_powered(post))
-  ways = powered.filter_map(start => walkways_along(try shortest_route(open, start, goal)))
-  ways.min_by(way => length_of(way))
+fn route_from_power(open: [Walkway], wires: Network, goal: Post) -> List<Post>? {
+  claim if result is some(posts) {
+    posts.size > 0 and wires.is_powered(posts[0]) and posts.last() == goal and has_no_repeats(posts)
+  }
+
+  powered = Post.all.filter(post => wires.is_powered(post))
+  routes = powered.filter_map(start => shortest_route(open, start, goal))
+  routes.min_by(route => length_of(walkways_along(route)))
 }
 
 fn length_of(way: [Walkway]) -> Int { way.sum(walkway => Int(walkway.meters)) }
+
+// More cable never cuts a post off.
+proof fn keeps_power(before: Network, after: Network, post: Post) {
+  require before.generator == after.generator
+  require every cable in before.cables { after.cables.has(cable) }
+  claim if before.is_powered(post) { after.is_powered(post) }
+
+  spec powered = Post.all.filter(other => after.is_powered(other))
+  prove every other: Post { powered.has(other) == after.is_powered(other) }
+  prove is_sealed(powered, before.cables)
+}
+
+// Power goes as far along a route as its cable does.
+proof fn carries_power(wires: Network, route: [Post], way: [Walkway], end: Int) {
+  require 0 <= end <= way.size < route.size and wires.is_powered(route[0])
+  require every i in 0..way.size {
+    way[i].other_end(route[i]) == route[i + 1] and covers(wires.cables, way[i])
+  }
+
+  claim wires.is_powered(route[end])
+
+  if end > 0 { carries_power(wires, route, way, end - 1) }
+}

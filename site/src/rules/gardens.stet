@@ -100,16 +100,40 @@ pub fn walkway_between(a: Post, b: Post) -> Walkway? {
 
 // The walkways that lead from each of these posts to the next, which has to be its neighbor.
 pub fn walkways_along(posts: [Post]) -> List<Walkway> {
+  claim result.size == max(posts.size - 1, 0)
+  claim every i in 0..result.size { result[i].other_end(posts[i]) == posts[i + 1] }
+
   List.filled_by(max(posts.size - 1, 0), i => {
     walkway_between(posts[i], posts[i + 1]) else panic("the posts aren't neighbors")
   })
 }
 
+pub spec fn has_no_repeats<T: Equal>(items: [T]) -> Bool {
+  every later in 0..items.size {
+    every earlier in 0..later { items[earlier] != items[later] }
+  }
+}
+
+// A route from `start` that has come only through posts that were reached, and through each once.
+spec fn is_under_way(posts: [Post], start: Post, reached: Set<Post>) -> Bool {
+  posts.size > 0
+    and posts[0] == start
+    and has_no_repeats(posts[..posts.size - 1])
+    and every i in 0..posts.size - 1 { reached.has(posts[i]) }
+}
+
 // The posts on a shortest way from `start` to `goal` over the `open` walkways, with both ends.
 pub fn shortest_route(open: [Walkway], start: Post, goal: Post) -> List<Post>? {
+  claim if result is some(posts) {
+    posts.first() == start and posts.last() == goal and has_no_repeats(posts)
+  }
+
   var reached = Set<Post>()
   var routes: List<(Int, List<Post>)> = [(0, [start])]
   loop {
+    invariant not reached.has(goal)
+    invariant every route in routes { is_under_way(route.1, start, reached) }
+
     routes.sort_by(route => -route.0)
     (meters, posts) = try routes.pop()
     end = posts[posts.size - 1]
@@ -118,6 +142,8 @@ pub fn shortest_route(open: [Walkway], start: Post, goal: Post) -> List<Post>? {
 
     reached.add(end)
     for walkway in open {
+      invariant every route in routes { is_under_way(route.1, start, reached) }
+
       next = walkway.other_end(end) else continue
       routes.push((meters + walkway.meters, posts + [next]))
     }

@@ -1,5 +1,5 @@
 // The player's plan: a network, and the two reels that it's paid out from, a stroke at a time.
-import ./gardens { Post, Walkway }
+import ./gardens { Post, Walkway, has_no_repeats }
 import ./network { Cable, Gauge, Network, crosses }
 
 part proofs/plan
@@ -107,7 +107,7 @@ pub fn Plan.after(self, tool: Tool, stroke: [Walkway]) -> Outcome {
   :accepted(next)
 }
 
-spec fn covers(cables: [Cable], walkway: Walkway) -> Bool {
+pub spec fn covers(cables: [Cable], walkway: Walkway) -> Bool {
   any cable in cables { cable.walkway == walkway }
 }
 
@@ -297,6 +297,15 @@ pub proof fn can_be_laid_again(cables: [Cable], reels: Reels, at: Int) {
     part_is_shorter(cables, at + 1, :thick)
     part_is_shorter(cables, at + 1, :thin)  // The same goes for the other reel.
   }
+}
+
+// A stroke that's all on bare ground adds a cable for each of its walkways, and does nothing else.
+pub proof fn only_adds(cables: [Cable], stroke: [Walkway], gauge: Gauge) {
+  require has_no_repeats(stroke) and every walkway in stroke { not covers(cables, walkway) }
+  claim with_stroke(cables, stroke, gauge)
+    == cables + stroke.map(walkway => Cable { walkway, gauge })
+
+  is_all_new(cables, stroke)
 }
 
 // A stroke over a single cable changes only its gauge, and is accepted just when the reel allows.
