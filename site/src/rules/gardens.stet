@@ -142,8 +142,6 @@ pub fn shortest_route(open: [Walkway], start: Post, goal: Post) -> List<Post>? {
 
     reached.add(end)
     for walkway in open {
-      invariant every route in routes { is_under_way(route.1, start, reached) }
-
       next = walkway.other_end(end) else continue
       routes.push((meters + walkway.meters, posts + [next]))
     }

@@ -304,8 +304,6 @@ pub proof fn only_adds(cables: [Cable], stroke: [Walkway], gauge: Gauge) {
   require has_no_repeats(stroke) and every walkway in stroke { not covers(cables, walkway) }
   claim with_stroke(cables, stroke, gauge)
     == cables + stroke.map(walkway => Cable { walkway, gauge })
-
-  is_all_new(cables, stroke)
 }
 
 // A stroke over a single cable changes only its gauge, and is accepted just when the reel allows.

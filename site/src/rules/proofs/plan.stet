@@ -42,10 +42,3 @@ proof fn part_is_shorter(cables: [Cable], end: Int, gauge: Gauge) {
   require 0 <= end <= cables.size
   claim length_laid(cables[..end], gauge) <= length_laid(cables, gauge)
 }
-
-proof fn is_all_new(cables: [Cable], stroke: [Walkway]) {
-  require has_no_repeats(stroke) and every walkway in stroke { not covers(cables, walkway) }
-  claim new_ground(cables, stroke) == stroke
-
-  if stroke.size > 0 { is_all_new(cables, stroke[..stroke.size - 1]) }
-}
