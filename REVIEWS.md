@@ -59,3 +59,55 @@ lay the fundi's cables, swap a2–a3 to thin, and choose Asha at 19:30.
 
 The race between tabs that README.md names also loses strokes, but only when a script draws in two
 tabs at the same instant, which one player can't do.
+
+## 2027-01-08, second review, at 59086af
+
+Two more small bugs, both in the page. Neither changes a cable or a score. The code is as it was for
+the review above, so its two bugs still stand.
+
+**Tried,** where that review didn't look, on the built page in Chromium:
+
+- The search for a plan shorter than the fundi's, written afresh, over every network and every choice
+  of gauges. No night has one, as README.md says.
+- 14 evenings watched to the end, two for each night, with dim lamps and cut-off stalls. At every tick
+  the loads, lamps, takings and bars matched a separate model, and so did the results' lost meals.
+- Tooltips, a pen, playing by keys alone, Undo with Caps Lock or a Russian layout, and double presses
+  of "Open the market", "Stop" and "Skip to midnight" at six window sizes.
+- An evening that ends under a finger or with "How to play" open, a reload at the results, a frozen
+  tab, the Back button after playing on in a newer page, and blocked storage, which gives a warning.
+- Larger browser fonts, high contrast, and Sunday on a processor slowed six times.
+
+I didn't try a real phone, another browser or a screen reader.
+
+### Bugs
+
+**1. A cable's tooltip keeps its old figure as the evening goes on.** At 1280 by 800 on bare Monday,
+lay thin c2–c3–west–b4–b5 and open the market. At once rest the mouse on the load of c2–c3, and leave
+it there until after 20:00, when Juma opens.
+
+- Right: "These 14 m take 10.1% from each lamp beyond them", since that's 1.8 kW through 14 m of thin
+  cable. README.md says that pointing at a load shows what the cable costs in light.
+- Seen: at 21:00 it still says "These 14 m take 0.0%", under a load of "1.8 kW", while Juma is too dim
+  to trade. Pointing away and back gives 10.1%.
+
+**2. With a large browser font, the clock's slider disappears.** Set Chromium's font size to "Very
+large" (24 px), and open Monday at 1100 by 700.
+
+- Right: the clock can be slid "to see the loads and lamps at any moment", as README.md says.
+- Seen: the slider is 0 px wide, so a mouse can't move the clock from 20:00, and there's no track to
+  turn red. "Next dim lamp" is cut off after "Ne". The arrow keys still work once it has the focus.
+
+At 1280 by 800 with that font, dragging reaches only 9 of the clock's 37 times. With "Large" (20 px),
+the slider is gone at 683 by 325 and at 320 by 568. With the usual font it showed at all nine sizes tried.
+
+### For the owner to decide
+
+1. **Should a tooltip take a press that was meant for the map?** At 1280 by 800, lay bug 1's cables,
+   take the thick reel, and click the load of c3–west. Its tooltip comes up over c3 and c2–c3, and
+   stays while the mouse moves onto it. A click where c2–c3 is then swaps nothing, and has to be made
+   again. A drag from c3 to d3 that starts under it lays nothing.
+2. **Should a stroke in another tab stop an evening without a word?** Open Monday in two tabs, open
+   the market in one, and lay a cable in the other. The first goes back to planning, with no results
+   and no score.
+3. **Should the clock's red times show in high contrast?** With forced colors emulated and bug 1's
+   cables, the track has no red, though Juma is too dim from 20:00 to midnight.
