@@ -1,5 +1,6 @@
 import widgets/tabs
 import widgets/tooltips { Tooltips }
+import ./double_click
 import ./game
 import ./keys
 import ./map/market_map { MarketMap }
@@ -13,7 +14,7 @@ import ./panels/toolbar { Toolbar }
 import ./panels/week_tabs { WeekTabs }
 
 view Page() {
-  <main on.keydown={keys.press(event)}>
+  <main on.keydown={keys.press(event)} on.pointerdown={double_click.note(event)}>
     <header>
       <h1>"Lights for the " <em>"Night Market"</em></h1>
       <WeekTabs/>

@@ -1,5 +1,6 @@
 // The map as a control, which passes what the pointer and the keys do to the player's hand.
 import browser
+import ../double_click
 import ../game
 import ../hand
 import ../outlook
@@ -33,7 +34,7 @@ task let_go_on_blur {
 }
 
 fn press(event: PointerEvent) {
-  if event.button != 0 or is_second_finger(event) { return }
+  if event.button != 0 or is_second_finger(event) or double_click.absorb(event) { return }
   @drawing_pointer = event.id
   @cursor = none
   hand.press(layout.point_under(event))

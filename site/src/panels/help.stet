@@ -1,6 +1,7 @@
 import icons { Icon }
 import widgets/dialog { Dialog }
 import widgets/shortcuts
+import ../double_click
 import ../game
 import ../keys
 
@@ -25,7 +26,12 @@ pub view Help() {
 }
 
 view Instructions(on.close) {
-  <Dialog class="instructions" aria-label="How to play" on.close={on.close()}>
+  <Dialog
+    class="instructions"
+    aria-label="How to play"
+    on.close={on.close()}
+    on.pointerdown={double_click.note(event)}
+  >
     <h2 tabindex="-1" autofocus>"How to play"</h2>
     <p>
       <b>"Run cable to every lamp. "</b>
