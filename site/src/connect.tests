@@ -1,7 +1,7 @@
 import test_tabs { BrowserTab, css, open_tab }
 import ./helpers {
-  advice, draw, forecast, hold, offer, open_with, point_at, reels, skip_evening, store_cables,
-  thick_along, thin_along,
+  advice, draw, forecast, fundi_without, hold, offer, open_with, point_at, reels, skip_evening,
+  store_cables, thick_along, thin_along,
 }
 import ./map/layout { path_along }
 import ./rules/network { Cable }
@@ -59,6 +59,55 @@ test "connecting fills just the gap before a branch that's cut off" {
   tab.click("Connect (14 m)")
   expect shows(tab, cables + thin_along([:c3, :west])) and reels(tab) == [5, 52]
   expect advice(tab).starts_with("Juma reads 76% at 20:00.")
+}
+
+test "connecting lays the one cable that was wound in, where a shorter walk would close a loop" {
+  cables = fundi_without(:tuesday, :c5, :east)
+  tab = open_with(:tuesday, cables)
+  tab.click("Hamisi")
+  expect offer(tab) == "Connect (12 m)" and forecast(tab) == "On course for 201 of 510 meals"
+  tab.click("Connect (12 m)")
+  expect shows(tab, cables + thin_along([:c5, :east])) and reels(tab)[1] == 19
+  expect forecast(tab) == "On course for 261 of 510 meals"
+}
+
+test "connecting lays the one cable that was wound in, where a shorter walk would empty the reel" {
+  cables = fundi_without(:thursday, :a2, :b2)
+  tab = open_with(:thursday, cables)
+  tab.click("Ali")
+  expect offer(tab) == "Connect (16 m)" and forecast(tab) == "On course for 144 of 486 meals"
+  tab.click("Connect (16 m)")
+  expect shows(tab, cables + thin_along([:a2, :b2])) and reels(tab)[1] == 7
+  expect forecast(tab) == "On course for 216 of 486 meals"
+}
+
+test "connecting lays the one cable that was wound in, where a shorter walk would only cost more" {
+  cables = fundi_without(:wednesday, :a4, :a5)
+  tab = open_with(:wednesday, cables)
+  tab.click("Ali")
+  expect offer(tab) == "Connect (14 m)" and forecast(tab) == "On course for 450 of 546 meals"
+  tab.click("Connect (14 m)")
+  expect shows(tab, cables + thin_along([:a4, :a5]))
+  expect forecast(tab) == "On course for 546 of 546 meals"
+  tab.click("Undo")
+  expect shows(tab, cables)
+}
+
+test "a connection is refused if the thin reel is short even of the fewest meters" {
+  cables = thin_along([:b2, :b3, :a3, :a4, :a5, :b5])
+  tab = open_with(:monday, cables)
+  tab.click("Juma")
+  expect offer(tab) == "Connect (18 m)"
+  tab.click("Connect (18 m)")
+  expect advice(tab) == "The thin reel is 14 m short of that, so none is laid."
+  expect shows(tab, cables)
+}
+
+test "on bare ground, a connection goes round the audience" {
+  tab = open_with(:saturday, [])
+  tab.click("Babu")
+  tab.click("Connect (75 m)")
+  expect shows(tab, thin_along([:a4, :a3, :b3, :west, :c3, :d3]))
 }
 
 test "the keyboard connects a stall that's closed, and keeps the clock and the winder" {

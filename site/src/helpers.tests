@@ -99,6 +99,11 @@ pub fn fundi_thinned(day: Day, from: Post, to: Post) -> List<Cable> {
   })
 }
 
+// The fundi's cables, with the one between these posts wound in.
+pub fn fundi_without(day: Day, from: Post, to: Post) -> List<Cable> {
+  night_of(day).fundi_cables.filter(cable => cable.walkway != walkway_between(from, to))
+}
+
 // Puts these cables on the ground as another tab would, which is far quicker than drawing them.
 pub fn store_cables(tab: BrowserTab, day: Day, cables: [Cable]) {
   saved = cables.map(cable => {
