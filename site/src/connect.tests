@@ -176,13 +176,12 @@ test "a connection that the thin reel can't pay for says so, and only drops the 
   expect advice(tab).starts_with("Asha reads 93%")
 }
 
-test "a connection that would close a loop shows the loop, and lays nothing" {
+test "a connection stops where it meets cable that's cut off, and closes no loop" {
   cables = thin_along([:b4, :a4, :a5]) + thick_along([:a5, :b5])
   tab = open_with(:monday, cables)
   tab.click("Juma")
-  tab.click("Connect (53 m)")
-  expect advice(tab) == "That would close a loop, so it's refused and costs no cable."
-  expect shows(tab, cables) and tab.count(css(".ring")) == 1 and tab.is_disabled("Undo")
+  tab.click("Connect (40 m)")
+  expect shows(tab, cables + thin_along([:c2, :c3, :west, :b4])) and tab.count(css(".ring")) == 0
 }
 
 test "a connection starts from the cables that another tab has laid" {

@@ -1,10 +1,24 @@
 // The thin cable that would bring power to a post by the shortest way.
 import ./gardens { Post, Walkway, has_no_repeats, shortest_route, walkways_along }
-import ./network { Network, is_sealed }
+import ./network { Cable, Network, is_sealed }
 import ./plan { Outcome, Plan, covers, length_laid, only_adds, with_stroke }
 
 // `meters` counts just the new cable. `outcome` is what would come of laying it.
 pub data Connection { meters: Int, outcome: Outcome }
+
+spec fn lies_on(cables: [Cable], open: [Walkway]) -> Bool {
+  every cable in cables { open.has(cable.walkway) }
+}
+
+// Any network that a player could draw to bring power to the goal.
+spec fn is_rival(wires: Network, open: [Walkway], generator: Post, goal: Post) -> Bool {
+  wires.generator == generator and wires.is_powered(goal) and lies_on(wires.cables, open)
+}
+
+// The length of those cables that are where `before` has none.
+spec fn new_meters(cables: [Cable], before: [Cable]) -> Int {
+  cables.sum(cable => if covers(before, cable.walkway) { 0 } else { Int(cable.walkway.meters) })
+}
 
 // There's none if the post has power already, or if no way leads to it.
 pub fn connection_to(open: [Walkway], laid: Plan, goal: Post) -> Connection? {
@@ -22,6 +36,27 @@ pub fn connection_to(open: [Walkway], laid: Plan, goal: Post) -> Connection? {
   // The player doesn't pay for cable that leaves the lamp without power.
   claim if result is some(offer) and offer.outcome is :accepted(next) {
     next.wires.is_powered(goal)
+  }
+
+  // No network on the open walkways powers the lamp with fewer new meters, and if there's any that
+  // powers it at all, there's an offer.
+  claim every other: Network {
+    if not laid.wires.is_powered(goal) and is_rival(other, open, laid.wires.generator, goal) {
+      result is some(offer) and offer.meters <= new_meters(other.cables, before)
+    }
+  }
+
+  // It's never refused as a loop, or while the thin reel has the meters.
+  claim if result is some(offer)
+      and lies_on(before, open)
+      and every way in open { way.meters > 0 } {
+    (offer.outcome is :accepted(_)) == (offer.meters <= laid.left(:thin))
+      and offer.outcome is not :refused(:closes_loop(_))
+  }
+
+  // It keeps off closed walkways.
+  claim if result is some(offer) and offer.outcome is :accepted(next) {
+    every cable in next.wires.cables { before.has(cable) or open.has(cable.walkway) }
   }
 
   // Only the thin reel can run out, and by just what it lacks of the meters given.

@@ -2,7 +2,7 @@ import ../helpers { thick_along, thin_along }
 import ./gesture { Gesture }
 import ./network { Cable, Edit, flood, network_after }
 import ./night { Day, Night }
-import ./plan { Reels }
+import ./plan { Reels, Refusal }
 import ./week { night_of }
 
 fn connect(day: Day, cables: [Cable], goal: Post) -> Connection {
@@ -29,10 +29,10 @@ test "cable that's on the way stays in its own gauge, and isn't counted" {
   expect added(:monday, cables, :b5) == thin_along([:c3, :west])
 }
 
-test "the nearest post goes by meters walked, and not by meters of new cable" {
-  // From the generator, 14 m of new cable would join this branch at c3.
+test "a connection goes by meters of new cable, and not by meters walked" {
+  // It's 15 m from d2, which has power, and 31 m from the generator by way of c3.
   cables = thick_along([:c3, :d3]) + thin_along([:c2, :d2])
-  expect added(:monday, cables, :d3) == thin_along([:d2, :d3])
+  expect added(:monday, cables, :d3) == thin_along([:c2, :c3])
 }
 
 test "a connection goes round the tide, and none reaches a post that's in it" {
@@ -58,19 +58,39 @@ test "a connection can take the last of the thin reel, and is refused if it need
   expect outcomes[0] is some(:accepted(_)) and outcomes[1] == Outcome.refused(:runs_out(:thin, 1))
 }
 
-test "a connection that would close a loop with cable that's cut off is refused" {
+test "a connection follows cable that's cut off, and so closes no loop with it" {
   cables = thin_along([:b4, :a4, :a5]) + thick_along([:a5, :b5])
-  expect connect(:monday, cables, :b5).outcome is :refused(:closes_loop(_))
+  expect added(:monday, cables, :b5) == thin_along([:c2, :c3, :west, :b4])
 }
 
-// The slow and obvious way to find how far each post is from `start`.
-fn meters_from(open: [Walkway], start: Post) -> Map<Post, Int> {
+test "with any one cable wound in from a fundi's plan, each stall is connected for no more" {
+  var cut_off = 0
+  for day in Day.all {
+    tonight = night_of(day)
+    for missing in tonight.fundi_cables {
+      laid = tonight.plan_with(tonight.fundi_cables.filter(cable => cable != missing))
+      for stall in tonight.market.stalls {
+        offer = connection_to(tonight.open_walkways(), laid, stall.post) else continue
+        cut_off += 1
+        expect offer.meters <= missing.walkway.meters
+        expect (offer.outcome is :accepted(_)) == (offer.meters <= laid.left(:thin))
+      }
+    }
+  }
+
+  expect cut_off == 223
+}
+
+// The slow and obvious way to find how far each post is from `start`, where cable counts as
+// nothing.
+fn meters_from(open: [Walkway], cables: [Cable], start: Post) -> Map<Post, Int> {
   var meters = Map<Post, Int>()
   meters[start] = 0
   for _ in Post.all {
     for walkway in open {
+      length = if cables.any(cable => cable.walkway == walkway) { 0 } else { Int(walkway.meters) }
       for (from, to) in [(walkway.from, walkway.to), (walkway.to, walkway.from)] {
-        further = (meters.get(from) else continue) + walkway.meters
+        further = (meters.get(from) else continue) + length
         meters[to] = min(meters.get(to) else further, further)
       }
     }
@@ -79,38 +99,59 @@ fn meters_from(open: [Walkway], start: Post) -> Map<Post, Int> {
   meters
 }
 
-test "a connection agrees with measuring from every post, and clicking from the nearest" (
+// The cables that a connection adds, or why it's refused.
+fn effect(offer: Connection, laid: Plan) -> (List<Cable>, Refusal?) {
+  match offer.outcome {
+    :accepted(next) => (next.wires.cables[laid.wires.cables.size..], none)
+    :refused(why) => ([], why)
+  }
+}
+
+test "a connection lays the fewest new meters if the reel has them, whatever was laid first" (
   day: Day,
   edits: List<Edit>,
-  thin: u8,
+  spare: u8,
 ) {
-  tonight = Night { ..night_of(day), reels: Reels { thick: 999, thin: u16(thin) } }
+  roomy = Night { ..night_of(day), reels: Reels { thick: 999, thin: 999 } }
+  drawn = roomy.plan_with(network_after(roomy.generator, edits).cables)
+  cables = drawn.wires.cables
+  tonight = Night { ..roomy, reels: Reels { thick: 999, thin: u16(drawn.used(:thin) + spare) } }
   open = tonight.open_walkways()
-  laid = tonight.plan_with(network_after(tonight.generator, edits).cables)
-  cables = laid.wires.cables
-  powered = flood(cables, tonight.generator)
+  (laid, reordered) = (tonight.plan_with(cables), tonight.plan_with(cables.reversed()))
+  fewest = meters_from(open, cables, tonight.generator)
   for stall in tonight.market.stalls {
-    offer = connection_to(open, laid, stall.post)
-    expect (offer is none) == powered.has(stall.post)
-    Connection { meters, outcome } = offer else continue
+    found = connection_to(open, laid, stall.post)
+    expect (found is none) == flood(cables, tonight.generator).has(stall.post)
+    offer = found else continue
+    expect offer.meters == fewest.get(stall.post)
+    if offer.meters <= spare {
+      :accepted(next) = offer.outcome else panic("the reel has enough")
+      expect next.wires.cables[..cables.size] == cables and next.left(:thin) == spare - offer.meters
+      expect flood(next.wires.cables, tonight.generator).has(stall.post)
+    } else {
+      expect offer.outcome == :refused(:runs_out(:thin, offer.meters - spare))
+    }
 
-    away = meters_from(open, stall.post)
+    again = connection_to(open, reordered, stall.post) else panic("the cables are the same")
+    expect effect(again, reordered) == effect(offer, laid)
+  }
+}
+
+test "with no cable cut off, a connection is the stroke from the first of the nearest posts" (
+  day: Day,
+  edits: List<Edit>,
+) {
+  tonight = Night { ..night_of(day), reels: Reels { thick: 999, thin: 999 } }
+  open = tonight.open_walkways()
+  drawn = tonight.plan_with(network_after(tonight.generator, edits).cables).wires.cables
+  powered = flood(drawn, tonight.generator)
+  laid = tonight.plan_with(drawn.filter(cable => powered.has(cable.walkway.from)))
+  for stall in tonight.market.stalls {
+    if powered.has(stall.post) { continue }
+    away = meters_from(open, [], stall.post)
     start = powered.min_by(post => (away.get(post) else panic("it's reached"), Int(post)))
       else panic("the generator has power")
     way = Gesture.anchored(start, stall.post).stroke(open)
-    expect way.sum(walkway => Int(walkway.meters)) == away.get(start)
-    bare = way.filter(walkway => cables.all(cable => cable.walkway != walkway))
-    expect meters == bare.sum(walkway => Int(walkway.meters))
-
-    match outcome {
-      :accepted(next) => {
-        expect next.wires.cables == cables + bare.map(walkway => Cable { walkway, gauge: :thin })
-        expect flood(next.wires.cables, tonight.generator).has(stall.post)
-      }
-      :refused(why) => expect laid.after(:reel(:thin), way) == :refused(why)
-    }
-
-    reordered = connection_to(open, tonight.plan_with(cables.reversed()), stall.post)
-    expect reordered?.meters == meters
+    expect connection_to(open, laid, stall.post)?.outcome == laid.after(:reel(:thin), way)
   }
 }

@@ -5,6 +5,8 @@ test "a walkway's length is rounded to whole meters, and is the same both ways" 
   expect walkway_between(:a1, :a3) is none
 }
 
+test "every walkway has some length" { expect walkways.all(walkway => walkway.meters > 0) }
+
 test "no two walkways join the same posts" {
   for walkway in walkways {
     expect walkways.count(other => other.other_end(walkway.from) == walkway.to) == 1
