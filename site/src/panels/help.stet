@@ -61,7 +61,8 @@ view Instructions(on.close) {
     <p>
       <b>"Connect a stall with one press. "</b>
       "Choose the name of a stall that has no power, and press “Connect” by the advice. That lays "
-      "thin cable by the shortest way from the nearest post with power. One Undo takes it all back."
+      "the least thin cable that brings it power, using any that's on the ground. One Undo takes it "
+      "all back."
     </p>
     <p>
       <b>"Changing your mind is free. "</b>

@@ -1,5 +1,5 @@
-// The thin cable that would bring power to a post by the shortest way.
-import ./gardens { Post, Walkway, has_no_repeats, shortest_route, walkways_along }
+// The thin cable that would bring power to a post with the fewest new meters.
+import ./gardens { Post, Route, Walkway, cheapest_route, has_no_repeats }
 import ./network { Cable, Network, is_sealed }
 import ./plan { Outcome, Plan, covers, length_laid, only_adds, with_stroke }
 
@@ -65,8 +65,7 @@ pub fn connection_to(open: [Walkway], laid: Plan, goal: Post) -> Connection? {
   }
 
   if laid.wires.is_powered(goal) { return none }
-  route = try route_from_power(open, laid.wires, goal)
-  way = walkways_along(route)
+  Route { posts, way, .. } = try route_from_power(open, laid.wires, goal)
   gaps = way.filter(walkway => laid.wires.index_of(walkway) is none)
   outcome = laid.after(:reel(:thin), gaps)
 
@@ -77,23 +76,20 @@ pub fn connection_to(open: [Walkway], laid: Plan, goal: Post) -> Connection? {
   prove length_laid(wanted, :thin) == length_laid(before, :thin) + length_of(gaps)
   prove if outcome is :accepted(next) { next.wires.is_powered(goal) } by {
     if outcome is :accepted(next) {
-      keeps_power(laid.wires, next.wires, route[0])
-      carries_power(next.wires, route, way, way.size)
+      keeps_power(laid.wires, next.wires, posts[0])
+      carries_power(next.wires, posts, way, way.size)
     }
   }
 
   Connection { meters: length_of(gaps), outcome }
 }
 
-// Of posts that are equally near, this starts from the first on the map.
-fn route_from_power(open: [Walkway], wires: Network, goal: Post) -> List<Post>? {
-  claim if result is some(posts) {
-    posts.size > 0 and wires.is_powered(posts[0]) and posts.last() == goal and has_no_repeats(posts)
-  }
-
+// Cable that's cut off is free to follow. Cable that has power is never needed, since every post
+// on it is a start, and if it were free it would upset the ties between those.
+fn route_from_power(open: [Walkway], wires: Network, goal: Post) -> Route? {
   powered = Post.all.filter(post => wires.is_powered(post))
-  routes = powered.filter_map(start => shortest_route(open, start, goal))
-  routes.min_by(route => length_of(walkways_along(route)))
+  cut_off = wires.cables.map(cable => cable.walkway).filter(way => not wires.is_powered(way.from))
+  cheapest_route(open, cut_off, powered, goal)
 }
 
 fn length_of(way: [Walkway]) -> Int { way.sum(walkway => Int(walkway.meters)) }

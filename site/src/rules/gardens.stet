@@ -114,13 +114,8 @@ pub spec fn has_no_repeats<T: Equal>(items: [T]) -> Bool {
   }
 }
 
-// A route from `start` that has come only through posts that were reached, and through each once.
-spec fn is_under_way(posts: [Post], start: Post, reached: Set<Post>) -> Bool {
-  posts.size > 0
-    and posts[0] == start
-    and has_no_repeats(posts[..posts.size - 1])
-    and every i in 0..posts.size - 1 { reached.has(posts[i]) }
-}
+// `way` has the walkway from each of the posts to the next. `meters` leaves out any that are free.
+pub data Route { posts: List<Post>, way: List<Walkway>, meters: Int }
 
 // The posts on a shortest way from `start` to `goal` over the `open` walkways, with both ends.
 pub fn shortest_route(open: [Walkway], start: Post, goal: Post) -> List<Post>? {
@@ -128,22 +123,26 @@ pub fn shortest_route(open: [Walkway], start: Post, goal: Post) -> List<Post>? {
     posts.first() == start and posts.last() == goal and has_no_repeats(posts)
   }
 
-  var reached = Set<Post>()
-  var routes: List<(Int, List<Post>)> = [(0, [start])]
-  loop {
-    invariant not reached.has(goal)
-    invariant every route in routes { is_under_way(route.1, start, reached) }
+  cheapest_route(open, [], [start], goal)?.posts
+}
 
-    routes.sort_by(route => -route.0)
-    (meters, posts) = try routes.pop()
-    end = posts[posts.size - 1]
-    if end == goal { return posts }
+// A route to `goal` over the `open` walkways, with the fewest meters that aren't `free`. Of
+// `starts` that are equally near, it's from the first on the map.
+pub fn cheapest_route(open: [Walkway], free: [Walkway], starts: [Post], goal: Post) -> Route? {
+  var reached = Set<Post>()
+  var routes = starts.map(start => Route { posts: [start], way: [], meters: 0 })
+  loop {
+    routes.sort_by(route => (-route.meters, -Int(route.posts[0])))
+    best = try routes.pop()
+    end = best.posts[best.posts.size - 1]
+    if end == goal { return best }
     if reached.has(end) { continue }
 
     reached.add(end)
     for walkway in open {
       next = walkway.other_end(end) else continue
-      routes.push((meters + walkway.meters, posts + [next]))
+      meters = best.meters + if free.has(walkway) { 0 } else { Int(walkway.meters) }
+      routes.push(Route { posts: best.posts + [next], way: best.way + [walkway], meters })
     }
   }
 }
