@@ -1,13 +1,24 @@
 // The thin cable that would bring power to a post with the fewest new meters.
-import ./gardens { Post, Route, Walkway, cheapest_route, has_no_repeats }
-import ./network { Cable, Network, is_sealed }
-import ./plan { Outcome, Plan, covers, length_laid, only_adds, with_stroke }
+import ./gardens {
+  Post, Route, Slope, Walkway, cheapest_route, cost, has_no_repeats, is_fenced, is_route,
+}
+import ./network { Cable, Network, crosses, is_sealed }
+import ./plan {
+  Outcome, Plan, closes_a_loop, covers, is_in_loop, length_laid, only_adds, with_stroke,
+}
+
+part proofs/connecting
 
 // `meters` counts just the new cable. `outcome` is what would come of laying it.
 pub data Connection { meters: Int, outcome: Outcome }
 
 spec fn lies_on(cables: [Cable], open: [Walkway]) -> Bool {
   every cable in cables { open.has(cable.walkway) }
+}
+
+// As on any night, each walkway has some length, and no cable is on one that's closed.
+spec fn is_sound(open: [Walkway], wires: Network) -> Bool {
+  lies_on(wires.cables, open) and every walkway in open { walkway.meters > 0 }
 }
 
 // Any network that a player could draw to bring power to the goal.
@@ -47,9 +58,7 @@ pub fn connection_to(open: [Walkway], laid: Plan, goal: Post) -> Connection? {
   }
 
   // It's never refused as a loop, or while the thin reel has the meters.
-  claim if result is some(offer)
-      and lies_on(before, open)
-      and every way in open { way.meters > 0 } {
+  claim if result is some(offer) and is_sound(open, laid.wires) {
     (offer.outcome is :accepted(_)) == (offer.meters <= laid.left(:thin))
       and offer.outcome is not :refused(:closes_loop(_))
   }
@@ -65,54 +74,48 @@ pub fn connection_to(open: [Walkway], laid: Plan, goal: Post) -> Connection? {
   }
 
   if laid.wires.is_powered(goal) { return none }
-  Route { posts, way, .. } = try route_from_power(open, laid.wires, goal)
-  gaps = way.filter(walkway => laid.wires.index_of(walkway) is none)
+  gaps = try gaps_before(open, laid.wires, goal)
   outcome = laid.after(:reel(:thin), gaps)
 
-  prove has_no_repeats(way)
   proof only_adds(before, gaps, :thin)
   spec wanted = with_stroke(before, gaps, :thin)
   prove length_laid(wanted, :thick) == length_laid(before, :thick)
   prove length_laid(wanted, :thin) == length_laid(before, :thin) + length_of(gaps)
-  prove if outcome is :accepted(next) { next.wires.is_powered(goal) } by {
-    if outcome is :accepted(next) {
-      keeps_power(laid.wires, next.wires, posts[0])
-      carries_power(next.wires, posts, way, way.size)
-    }
-  }
 
   Connection { meters: length_of(gaps), outcome }
 }
 
-// Cable that's cut off is free to follow. Cable that has power is never needed, since every post
-// on it is a start, and if it were free it would upset the ties between those.
-fn route_from_power(open: [Walkway], wires: Network, goal: Post) -> Route? {
+// The bare walkways on the cheapest route from the posts that have power.
+fn gaps_before(open: [Walkway], wires: Network, goal: Post) -> List<Walkway>? {
+  claim if result is some(gaps) {
+    has_no_repeats(gaps) and every gap in gaps { open.has(gap) and not covers(wires.cables, gap) }
+  }
+
+  claim if result is some(gaps) { brings_power(gaps, wires, goal) }
+  claim if result is some(gaps) and is_sound(open, wires) { not closes_a_loop(wires.cables, gaps) }
+  claim every other: Network {
+    if is_rival(other, open, wires.generator, goal) {
+      result is some(gaps)
+        and gaps.sum(gap => Int(gap.meters)) <= new_meters(other.cables, wires.cables)
+    }
+  }
+
+  // Cable that's cut off is free to follow. Cable that has power is never needed, since every post
+  // on it is a start, and if it were free it would upset the ties between those.
   powered = Post.all.filter(post => wires.is_powered(post))
   cut_off = wires.cables.map(cable => cable.walkway).filter(way => not wires.is_powered(way.from))
-  cheapest_route(open, cut_off, powered, goal)
+  proof starts_rightly(wires, cut_off, powered)
+  found = cheapest_route(open, cut_off, powered, goal)
+  proof if found is none { has_no_rival(open, wires, cut_off, powered, goal) }
+  route = try found
+  gaps = route.way.filter(walkway => wires.index_of(walkway) is none)
+
+  prove gaps == gaps_in(route, wires.cables)
+  proof fills_the_route(open, wires, cut_off, powered, goal, route)
+  proof closes_no_loop(open, wires, cut_off, powered, goal, route)
+  proof is_unbeaten(open, wires, cut_off, powered, goal, route)
+
+  gaps
 }
 
 fn length_of(way: [Walkway]) -> Int { way.sum(walkway => Int(walkway.meters)) }
-
-// More cable never cuts a post off.
-proof fn keeps_power(before: Network, after: Network, post: Post) {
-  require before.generator == after.generator
-  require every cable in before.cables { after.cables.has(cable) }
-  claim if before.is_powered(post) { after.is_powered(post) }
-
-  spec powered = Post.all.filter(other => after.is_powered(other))
-  prove every other: Post { powered.has(other) == after.is_powered(other) }
-  prove is_sealed(powered, before.cables)
-}
-
-// Power goes as far along a route as its cable does.
-proof fn carries_power(wires: Network, route: [Post], way: [Walkway], end: Int) {
-  require 0 <= end <= way.size < route.size and wires.is_powered(route[0])
-  require every i in 0..way.size {
-    way[i].other_end(route[i]) == route[i + 1] and covers(wires.cables, way[i])
-  }
-
-  claim wires.is_powered(route[end])
-
-  if end > 0 { carries_power(wires, route, way, end - 1) }
-}

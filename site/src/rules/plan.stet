@@ -139,7 +139,7 @@ pub spec fn with_stroke(cables: [Cable], stroke: [Walkway], gauge: Gauge) -> [Ca
 
 // A walkway is in a loop if there's another way between its ends, so that no line can be drawn
 // between them without crossing some other cable or some other part of the stroke.
-spec fn is_in_loop(walkway: Walkway, cables: [Cable], stroke: [Walkway]) -> Bool {
+pub spec fn is_in_loop(walkway: Walkway, cables: [Cable], stroke: [Walkway]) -> Bool {
   every side: List<Post> {
     if crosses(walkway, side) {
       any other: Walkway {
@@ -149,7 +149,7 @@ spec fn is_in_loop(walkway: Walkway, cables: [Cable], stroke: [Walkway]) -> Bool
   }
 }
 
-spec fn closes_a_loop(cables: [Cable], stroke: [Walkway]) -> Bool {
+pub spec fn closes_a_loop(cables: [Cable], stroke: [Walkway]) -> Bool {
   any walkway in stroke { is_in_loop(walkway, cables, stroke) }
 }
 
