@@ -15,11 +15,6 @@ proof fn starts_rightly(wires: Network, free: [Walkway], starts: [Post]) {
   require free == laid.filter(way => not wires.is_powered(way.from))
 
   claim is_start_of_search(wires, free, starts)
-
-  prove every walkway: Walkway { laid.has(walkway) == covers(wires.cables, walkway) }
-  prove every walkway: Walkway {
-    free.has(walkway) == (laid.has(walkway) and not wires.is_powered(walkway.from))
-  }
 }
 
 spec fn gaps_in(route: Route, cables: [Cable]) -> [Walkway] {
@@ -44,9 +39,6 @@ proof fn has_no_rival(
     }
   } by {
     prove side.has(wires.generator)
-    prove every other: Network {
-      if lies_on(other.cables, open) { is_sealed(side, other.cables) }
-    }
   }
 }
 
@@ -164,7 +156,6 @@ proof fn climbs_no_more(
 
   if from < to {
     climbs_no_more(open, free, starts, slope, route, from, to - 1)
-    prove paid(route, free, to) == paid(route, free, to - 1) + cost(route.way[to - 1], free)
   }
 }
 
@@ -192,18 +183,9 @@ proof fn climbs_steadily(
   }
 
   prove every i in 0..=route.way.size { slope.height(route.posts[i]) == paid(route, free, i) } by {
+    // If the first part of the route fell behind, the rest couldn't make it up.
     climbs_no_more(open, free, starts, slope, route, 0, i)
     climbs_no_more(open, free, starts, slope, route, i, route.way.size)
-  }
-
-  prove every i in 0..route.way.size {
-    paid(route, free, i + 1) == paid(route, free, i) + cost(route.way[i], free)
-  }
-
-  prove every j in 0..=route.way.size {
-    every i in 0..=j { paid(route, free, i) <= paid(route, free, j) }
-  } by {
-    climbs_no_more(open, free, starts, slope, route, i, j)
   }
 }
 
@@ -297,8 +279,6 @@ proof fn fills_the_route(
     if fills(next, wires, gaps) { next.is_powered(goal) }
   } by {
     keeps_power(wires, next, route.posts[0])
-    prove every walkway in route.way { covers(wires.cables, walkway) or gaps.has(walkway) }
-    prove every walkway in route.way { covers(next.cables, walkway) }
     carries_power(next, route.posts, route.way, route.way.size)
   }
 }

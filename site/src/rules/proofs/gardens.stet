@@ -46,10 +46,7 @@ proof fn ends_fenced_in(
   spec side = Post.all.filter(post => reached.has(post))
   prove every post: Post { side.has(post) == reached.has(post) }
   if routes.is_empty() {
-    prove every walkway in open { reached.has(walkway.from) == reached.has(walkway.to) } by {
-      prove walkway.other_end(walkway.from) == walkway.to
-      prove walkway.other_end(walkway.to) == walkway.from
-    }
+    prove every walkway in open { reached.has(walkway.from) == reached.has(walkway.to) }
 
     prove is_fenced(side, open, starts) and not side.has(goal)
   }
@@ -68,16 +65,4 @@ proof fn slopes_gently(
   require slope.top >= 0 and every _, meters in slope.below { 0 <= meters <= slope.top }
   require every route in routes { slope.top <= route.meters }
   claim slope.is_gentle(open, free, starts)
-
-  prove every walkway in open {
-    slope.height(walkway.to) - slope.height(walkway.from) <= cost(walkway, free)
-  } by {
-    prove walkway.other_end(walkway.from) == walkway.to
-  }
-
-  prove every walkway in open {
-    slope.height(walkway.from) - slope.height(walkway.to) <= cost(walkway, free)
-  } by {
-    prove walkway.other_end(walkway.to) == walkway.from
-  }
 }
