@@ -37,6 +37,9 @@ html, body { background: var(--night); color: var(--cream) }
 .thick { --gauge: var(--thick) }
 .thin { --gauge: var(--thin) }
 
+/* A tooltip can lie over the map, and mustn't take a press that's meant for it. */
+.tip { pointer-events: none }
+
 @media (prefers-reduced-motion: reduce) {
   * { animation: none !important; transition: none !important }
 }

@@ -52,6 +52,6 @@ view Page() {
       <Help/>
     </aside>
     if game.phase == :over { <Results/> }
-    <Tooltips/>
+    <Tooltips popup_class="tip"/>
   </main>
 }

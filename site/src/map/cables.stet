@@ -25,11 +25,10 @@ pub view Loads(wires: Network, stalls: [Stall], tick: Tick) {
     if not wires.is_powered(cable.walkway.from) { continue }
     watts = power.load(wires, stalls, tick, i)
     lost = percent_lost(wires, stalls, tick, i)
+    tip = "These {cable.walkway.meters} m take {lost} from each lamp beyond them."
     <At point={cable.walkway.middle()}>
-      <g
-        class={cable.gauge.name}
-        data-tip="These {cable.walkway.meters} m take {lost} from each lamp beyond them."
-      >
+      // A tooltip reads each element's tip just once, so a new tip needs a new element.
+      <g key={tip} class={cable.gauge.name} data-tip={tip}>
         <rect class="tag" x="-26" y="-10" width="52" height="20" rx="10"/>
         <text class="load" y="4.5">{words.kilowatts(watts)}</text>
       </g>
