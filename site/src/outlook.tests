@@ -1,7 +1,7 @@
 import test_tabs { css, open_tab, wait }
 import ./helpers {
-  advice, click_at, draw, forecast, fundi_thinned, hold, ledger_meals, open_with, red_stretches,
-  skip_evening, wire_monday_badly, reels, store_cables, thin_along,
+  advice, click_at, draw, forecast, fundi_thinned, fundi_without, hold, point_at, ledger_meals,
+  open_with, red_stretches, skip_evening, wire_monday_badly, reels, store_cables, thin_along,
 }
 
 with test_tabs
@@ -28,6 +28,23 @@ test "the forecast follows a stroke as it's drawn, dropped, refused or wound in"
   tab.click("Wind in")
   click_at(tab, 265.0, 398.0)
   expect forecast(tab) == "On course for 120 of 300 meals" and tab.texts(css(".load")) == ["0.0 kW"]
+}
+
+test "the forecast says \"If finished\" while a stroke is half made, with a trace or without" {
+  tab = open_with(:monday, fundi_without(:monday, :c3, :d3))
+  tab.click("Babu")
+  draw(tab, [:c3])
+  expect forecast(tab) == "On course for 264 of 300 meals"
+  point_at(tab, :d3)
+  expect forecast(tab) == "If finished: 300 of 300 meals"
+  tab.press("escape")
+  expect forecast(tab) == "On course for 264 of 300 meals"
+  draw(tab, [:c3, :d3])
+  expect forecast(tab) == "On course for 300 of 300 meals"
+  tab.click("Close the trace")
+  tab.click("Wind in")
+  hold(tab, [:c2, :b2])
+  expect forecast(tab) == "If finished: 180 of 300 meals"
 }
 
 test "the forecast is hidden during an evening, and only the evening earns a best" {
