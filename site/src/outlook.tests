@@ -1,8 +1,9 @@
-import test_tabs { css, open_tab, wait }
+import test_tabs { BrowserTab, css, open_tab, wait }
 import ./helpers {
   advice, click_at, draw, forecast, fundi_thinned, fundi_without, hold, point_at, ledger_meals,
   open_with, red_stretches, skip_evening, wire_monday_badly, reels, store_cables, thin_along,
 }
+import ./rules/gardens { Post }
 
 with test_tabs
 
@@ -14,7 +15,7 @@ test "the forecast follows a stroke as it's drawn, dropped, refused or wound in"
   draw(tab, [:c2, :b2])
   expect forecast(tab) == "On course for 120 of 300 meals"
   hold(tab, [:c2, :c3, :d3])
-  expect forecast(tab) == "On course for 156 of 300 meals" and ledger_meals(tab)[1] == "36/36"
+  expect forecast(tab) == "If finished: 156 of 300 meals" and ledger_meals(tab)[1] == "36/36"
   tab.press("escape")
   tab.pointer_up()
   expect forecast(tab) == "On course for 120 of 300 meals"
@@ -45,6 +46,53 @@ test "the forecast says \"If finished\" while a stroke is half made, with a trac
   tab.click("Wind in")
   hold(tab, [:c2, :b2])
   expect forecast(tab) == "If finished: 180 of 300 meals"
+}
+
+// Plays the evening, which drops any stroke. The reels follow a stroke, so they then change just if
+// it would have changed the cables.
+fn expect_true_forecast(tab: BrowserTab) {
+  (promise, shown) = (forecast(tab), reels(tab))
+  tab.press_in("Open the market", "enter")
+  tab.press_in("Skip to midnight", "enter")
+  sold = tab.texts(css(".takings .figure"))[0]
+  tab.press("escape")
+  if reels(tab) == shown {
+    expect promise == "On course for {sold} of 300 meals"
+  } else {
+    expect promise.starts_with("If finished: ")
+  }
+}
+
+type Way = dragging | clicking | keys
+
+test "whatever stroke is half made, \"On course for\" is what opening the market sells" {
+  set_time_limit(120s)
+  tab = open_with(:monday, thin_along([:c1, :b1, :b2, :c2]))
+  (way, is_tracing) = each((Way.dragging, false), (Way.clicking, true), (Way.keys, true))
+
+  // These strokes add, swap, wind in, change nothing, and close a loop.
+  for (tool, end, there, back) in [
+    ("2", Post.c3, "right", "left"),
+    ("1", :b2, "up", "down"),
+    ("3", :b2, "up", "down"),
+    ("2", :b2, "up", "down"),
+    ("2", :c1, "left", "right"),
+  ] {
+    tab.press(tool)
+    if is_tracing { tab.click("Babu") }
+    match way {
+      :dragging => hold(tab, [:c2, end])
+      :clicking => {
+        draw(tab, [:c2])
+        point_at(tab, end)
+      }
+      :keys => for key in ["enter", there] { tab.press_in(css("#map"), key) }
+    }
+
+    expect_true_forecast(tab)
+    if way == :dragging { tab.pointer_up() }
+    if way == :keys { tab.press_in(css("#map"), back) }
+  }
 }
 
 test "the forecast is hidden during an evening, and only the evening earns a best" {
