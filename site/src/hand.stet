@@ -23,6 +23,7 @@ live outcome = game.laid.after(@tool, @stroke)
 
 // The page shows the plan as it would be if the stroke ended now.
 pub live preview = if @outcome is :accepted(next) { next } else { game.laid }
+pub live has_unlaid_changes = @preview.wires.cables != game.laid.wires.cables
 pub live refusal: Refusal? = if @outcome is :refused(why) { why } else { @last_refusal }
 
 // What would bring power to the traced stall. This goes by the cables that are laid, and not by the

@@ -94,7 +94,7 @@ fn next_step() -> Text {
   }
 
   // The lamps show the stroke that's being made, and opening the market would drop it.
-  if hand.preview.wires.cables != game.laid.wires.cables {
+  if hand.has_unlaid_changes {
     return "Every open stall would be bright. Finish the stroke to lay it."
   }
 

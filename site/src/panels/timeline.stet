@@ -1,5 +1,6 @@
 // The clock on the sea wall, which can be slid to look at any moment of the evening.
 import ../game
+import ../hand
 import ../map/layout
 import ../outlook
 import ../rules/clock { Tick, midnight, time_text }
@@ -24,7 +25,9 @@ pub view Timeline() {
     <div class="notes">
       if game.phase == :planning {
         <span id="forecast">
-          "On course for " <b>"{outlook.meals}"</b>" of {game.tonight.market.most_meals()} meals"
+          // The figure counts a half-made stroke, which opening the market would drop.
+          if hand.has_unlaid_changes { "If finished: " } else { "On course for " }
+          <b>"{outlook.meals}"</b>" of {game.tonight.market.most_meals()} meals"
         </span>
       }
       <span id="mark">"Lamps must stay above " <b>"{game.tonight.market.mark}%"</b></span>
