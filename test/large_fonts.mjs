@@ -2,8 +2,12 @@
 // Tries the clock and the forecast with larger browser fonts, which a page test can't choose.
 import { withTab } from "./support/chromium.mjs"
 
-// These three run in the page.
+// The next four run in the page.
 const nextFrame = () => new Promise(done => requestAnimationFrame(() => requestAnimationFrame(done)))
+
+function clickButton(label) {
+  [...document.querySelectorAll("button")].find(button => button.textContent.startsWith(label)).click()
+}
 
 function sliderBox() {
   const slider = document.querySelector(".timeline input")
@@ -64,7 +68,7 @@ async function expectWhole(tab, font, screen) {
   if (!await tab.evaluate(isWhole, "button.next")) fail(font, screen, `"Next dim lamp" is cut off`)
 }
 
-await withTab(async tab => {
+async function dragInCommonWindows(tab) {
   for (const font of [20, 24]) {
     for (const screen of [[1100, 700], [1280, 800], [844, 390, true], [390, 664, true]]) {
       await show(tab, font, screen)
@@ -73,4 +77,34 @@ await withTab(async tab => {
       await expectWhole(tab, font, screen)
     }
   }
+}
+
+// These include the narrowest of each layout.
+const screens = [
+  ...[641, 768, 1050, 1051, 1200, 1366, 1920].map(width => [width, 700]),
+  ...[320, 360, 412, 540, 640].map(width => [width, 640, true]),
+  ...[560, 660, 661, 740, 932].flatMap(width => [280, 320, 360, 430].map(height => [width, height, true])),
+]
+
+// Dragging is slow, so this only checks that the thumb has a pixel for each time.
+async function measureInEveryLayout(tab) {
+  // With Asha connected, the forecast has as many digits as it ever does.
+  for (const label of ["Asha", "Connect"]) {
+    await tab.evaluate(clickButton, label)
+    await tab.evaluate(nextFrame)
+  }
+
+  for (const font of [12, 16, 18, 20, 24]) {
+    for (const screen of screens) {
+      await show(tab, font, screen)
+      const { width } = await tab.evaluate(sliderBox)
+      if (width - font < 37) fail(font, screen, `the slider is only ${Math.round(width)} px wide`)
+      await expectWhole(tab, font, screen)
+    }
+  }
+}
+
+await withTab(async tab => {
+  await dragInCommonWindows(tab)
+  await measureInEveryLayout(tab)
 })
