@@ -35,7 +35,7 @@ aside { grid-area: aside; display: grid; align-content: start; gap: 0.6rem; padd
 #best { margin: 0; color: var(--haze); font-size: 0.8rem }
 
 .board { grid-area: board; margin: 0; padding: 0 }
-.scene { overflow: hidden; border-radius: 14px 14px 0 0 }
+.scene { container-type: inline-size; overflow: hidden; border-radius: 14px 14px 0 0 }
 
 /* The reels stay in reach when the map is taller than the window. */
 .dock { position: sticky; bottom: 0; container-type: inline-size; background: var(--night) }
@@ -56,7 +56,7 @@ aside { grid-area: aside; display: grid; align-content: start; gap: 0.6rem; padd
   hgroup { margin-block: 0.5rem 0.25rem }
   .board { --clock-height: 1.875rem }
   .scene { display: grid; grid-template-columns: minmax(0, 1fr) }
-  .scene :global(.timeline) { height: var(--clock-height) }
+  .scene :global(.timeline) { align-self: start; min-height: var(--clock-height) }
   .scene :global(.seafront) { order: 1 }
 }
 
@@ -67,9 +67,12 @@ aside { grid-area: aside; display: grid; align-content: start; gap: 0.6rem; padd
   .board {
     --height: calc(100svh - 3rem);
     --map-width: calc((var(--height) - var(--clock-height)) * 1120 / 616);
+    --forecast-width: 12.1rem;
 
     display: grid;
-    grid-template-columns: minmax(0, var(--map-width)) minmax(var(--dock-width, 7.75rem), 1fr);
+    grid-template-columns:
+      minmax(var(--forecast-width), var(--map-width))
+      minmax(min(var(--dock-width, 7.75rem), 100% - var(--forecast-width) - 0.35rem), 1fr);
     gap: 0.35rem;
   }
 
@@ -84,6 +87,5 @@ aside { grid-area: aside; display: grid; align-content: start; gap: 0.6rem; padd
 /* The map is then too narrow for the clock and the forecast to share a line, and has height to spare. */
 @media (min-width: 560px) and (max-width: 660px) and (max-height: 359px) {
   .board { --clock-height: 3.625rem }
-  .scene :global(.timeline) { flex-wrap: wrap; justify-content: end; row-gap: 0 }
-  .scene :global(.slider) { flex-basis: 70% }
+  .scene :global(.slider) { flex-basis: 50% }
 }

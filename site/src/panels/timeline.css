@@ -1,8 +1,10 @@
 .timeline {
   display: flex;
+  flex-wrap: wrap;
   align-items: center;
-  gap: 0.9rem;
-  height: 2.25rem;
+  justify-content: end;
+  column-gap: 0.9rem;
+  min-height: 2.25rem;
   padding-inline: 1rem;
   background: var(--muted);
   font-size: 0.875rem;
@@ -12,7 +14,18 @@
 #clock { font-size: 1.15rem; font-variant-numeric: tabular-nums }
 span b { color: var(--lamp) }
 
-.slider { --thumb: 1rem; position: relative; display: flex; flex: 1; align-items: center; min-width: 0 }
+/* The thumb needs a pixel for each of the 37 times, and gets more as the font grows past 16 px. If
+   there isn't room for that, the outlook takes another line. */
+.slider {
+  --thumb: 1rem;
+
+  position: relative;
+  display: flex;
+  flex: 1 1 calc(var(--thumb) + 37px + max(0px, 1rem - 16px) * 10);
+  align-items: center;
+  min-width: 0;
+}
+
 input { position: relative; width: 100%; margin: 0; background: none }
 input::-webkit-slider-runnable-track { background: none }
 input::-moz-range-track, input::-moz-range-progress { background: none }
@@ -26,6 +39,8 @@ input::-moz-range-thumb { width: var(--thumb); height: var(--thumb) }
 .past { stroke: var(--primary); stroke-width: 0.5 }
 .dim { stroke: #ff3450; stroke-width: 2 }
 
+.outlook { display: flex; flex-wrap: wrap; align-items: center; justify-content: end; column-gap: inherit }
+
 /* There's room for the longest forecast, so that the track keeps its length as that changes. */
 .notes { display: grid; min-width: 14.5em; line-height: 1.1; text-align: end }
 #forecast + #mark { color: var(--haze); font-size: 0.72rem }
@@ -38,5 +53,10 @@ input::-moz-range-thumb { width: var(--thumb); height: var(--thumb) }
 }
 
 @media (max-width: 640px), (max-width: 1050px) and (max-height: 500px) {
-  .timeline { gap: 0.5rem; padding-inline: 0.6rem; font-size: 0.75rem }
+  .timeline { column-gap: 0.5rem; padding-inline: 0.6rem; font-size: 0.75rem }
+}
+
+/* A large font can leave a desktop's board as short of room as a phone's. */
+@container (max-width: 23rem) {
+  .timeline { column-gap: 0.5rem; padding-inline: 0.6rem; font-size: 0.75rem }
 }

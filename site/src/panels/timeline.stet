@@ -22,17 +22,19 @@ pub view Timeline() {
         on.input={game.look_at(value)}
       />
     </div>
-    <div class="notes">
-      if game.phase == :planning {
-        <span id="forecast">
-          // The figure counts a half-made stroke, which opening the market would drop.
-          if hand.has_unlaid_changes { "If finished: " } else { "On course for " }
-          <b>"{outlook.meals}"</b>" of {game.tonight.market.most_meals()} meals"
-        </span>
-      }
-      <span id="mark">"Lamps must stay above " <b>"{game.tonight.market.mark}%"</b></span>
+    <div class="outlook">
+      <div class="notes">
+        if game.phase == :planning {
+          <span id="forecast">
+            // The figure counts a half-made stroke, which opening the market would drop.
+            if hand.has_unlaid_changes { "If finished: " } else { "On course for " }
+            <b>"{outlook.meals}"</b>" of {game.tonight.market.most_meals()} meals"
+          </span>
+        }
+        <span id="mark">"Lamps must stay above " <b>"{game.tonight.market.mark}%"</b></span>
+      </div>
+      if not layout.is_flipped { <NextDimLamp class="next"/> }
     </div>
-    if not layout.is_flipped { <NextDimLamp class="next"/> }
   </div>
 }
 
