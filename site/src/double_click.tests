@@ -84,6 +84,18 @@ test "a double click or a double tap on a stall's name only traces it" {
   expect tab.count(css(".cable, .stroke")) == 0 and advice(tab) == "Asha has no power."
 }
 
+test "a double click on a warning's \"Dismiss\" only dismisses it" {
+  tab = open_tab("/")
+  tab.resize(1000, 460)
+  tab.set_storage_full(true)
+  draw(tab, [:c2, :b2])
+  wait(1s)
+  spot = middle_of(tab, "Dismiss")
+  tab.click("Dismiss")
+  press_at(tab, spot)
+  expect not tab.is_visible("Dismiss") and reels(tab) == [30, 62] and tab.count(css(".stroke")) == 0
+}
+
 test "a drag straight after a press on a reel lays cable" {
   tab = open_tab("/")
   press_at(tab, middle_of(tab, "Thick cable"))
