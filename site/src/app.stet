@@ -1,6 +1,5 @@
 import widgets/tabs
 import widgets/tooltips { Tooltips }
-import ./double_click
 import ./game
 import ./keys
 import ./map/market_map { MarketMap }
@@ -14,7 +13,7 @@ import ./panels/toolbar { Toolbar }
 import ./panels/week_tabs { WeekTabs }
 
 view Page() {
-  <main on.keydown={keys.press(event)} on.pointerdown={double_click.note(event)}>
+  <main on.keydown={keys.press(event)}>
     <header>
       <h1>"Lights for the " <em>"Night Market"</em></h1>
       <WeekTabs/>

@@ -5,16 +5,19 @@ import ./rules/presses { ButtonPresses, Press }
 
 var for_buttons = ButtonPresses()
 
-// This has to hear every press on the page. A Dialog keeps its own from the page, so it calls this
-// too.
-pub fn note(event: PointerEvent) {
-  button = browser.event_of(event.handle)?.target?.as<Element>()?.closest("button")
-  if button is not none { @for_buttons.add(press_of(event)) }
+// A handler on the page would miss the buttons in a Dialog, and those in Stet's own warnings.
+pub fn listen() { document.on_pointerdown(note, capture: true) }
+
+fn note(event: browser.PointerEvent) {
+  if event.target?.as<Element>()?.closest("button") is none { return }
+
+  // In a test, this event's own time isn't on the page's clock.
+  ms = window.performance.now()
+  @for_buttons.add(Press { spot: Point { x: event.client_x, y: event.client_y }, ms })
 }
 
 // Whether the map should ignore this press.
-pub fn absorb(event: PointerEvent) -> Bool { @for_buttons.absorb(press_of(event)) }
-
-fn press_of(event: PointerEvent) -> Press {
-  Press { spot: Point { x: event.client_x, y: event.client_y }, ms: event.time_stamp }
+pub fn absorb(event: PointerEvent) -> Bool {
+  spot = Point { x: event.client_x, y: event.client_y }
+  @for_buttons.absorb(Press { spot, ms: event.time_stamp })
 }

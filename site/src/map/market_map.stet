@@ -84,6 +84,7 @@ pub view MarketMap() {
     aria-label="Map of the market"
     aria-description="Move between posts with the arrow keys, and press Enter at each end of a stroke."
     tabindex="0"
+    on.mount={double_click.listen()}
     on.keydown.left.prevent={move_cursor(-1.0, 0.0)}
     on.keydown.right.prevent={move_cursor(1.0, 0.0)}
     on.keydown.up.prevent={move_cursor(0.0, -1.0)}

@@ -1,7 +1,6 @@
 import icons { Icon }
 import widgets/dialog { Dialog }
 import widgets/shortcuts
-import ../double_click
 import ../game
 import ../keys
 
@@ -26,12 +25,7 @@ pub view Help() {
 }
 
 view Instructions(on.close) {
-  <Dialog
-    class="instructions"
-    aria-label="How to play"
-    on.close={on.close()}
-    on.pointerdown={double_click.note(event)}
-  >
+  <Dialog class="instructions" aria-label="How to play" on.close={on.close()}>
     <h2 tabindex="-1" autofocus>"How to play"</h2>
     <p>
       <b>"Run cable to every lamp. "</b>
