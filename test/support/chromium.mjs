@@ -68,6 +68,6 @@ export async function withTab(use) {
     sendToBrowser("Browser.close")
     await exit
     server.close()
-    await rm(profile, { recursive: true, force: true, maxRetries: 5 })
+    await rm(profile, { recursive: true, force: true, maxRetries: 15 })
   }
 }
