@@ -192,3 +192,18 @@ test "a connection starts from the cables that another tab has laid" {
   tab.click("Connect (25 m)")
   expect shows(tab, trunk + thin_along([:west, :b4, :b5]))
 }
+
+test "one connection fills two gaps, and one Undo takes back both cables" {
+  gaps = thin_along([:c2, :c3]) + thin_along([:west, :b4])
+  cables = fundi_without(:monday, :c2, :c3).filter(cable => cable.walkway != gaps[1].walkway)
+  tab = open_with(:monday, cables)
+  tab.click("Juma")
+  expect forecast(tab) == "On course for 120 of 300 meals"
+  tab.click("Connect (26 m)")
+  expect shows(tab, cables + gaps) and reels(tab) == [17, 5]
+  expect forecast(tab) == "On course for 156 of 300 meals"
+  expect advice(tab)
+    == "Juma reads 68% at 20:00. Swap the marked 14 m to thick for 77%, bright enough."
+  tab.click("Undo")
+  expect shows(tab, cables) and reels(tab) == [17, 31]
+}

@@ -1,5 +1,8 @@
 import test_tabs { css, open_tab, wait }
-import ./helpers { advice, draw, hold, reels, skip_evening, wire_monday_badly, wire_monday_well }
+import ./helpers {
+  advice, draw, fundi_without, hold, open_with, play_out, reels, skip_evening, wire_monday_badly,
+  wire_monday_well,
+}
 
 with test_tabs
 
@@ -57,6 +60,30 @@ test "the clock goes back to trouble that began before the rush" {
   skip_evening(tab)
   tab.click("Back to the cables")
   expect tab.texts(css("#clock")) == ["18:30"]
+}
+
+test "an evening that leaves one stall without power earns a lantern, and the next night" {
+  tab = open_with(:monday, fundi_without(:monday, :c3, :d3))
+  skip_evening(tab)
+  expect tab.texts(css("dialog h2")) == ["Some went home hungry"]
+  expect tab.texts(css(".takings .figure")) == ["264", "71 m"]
+    and tab.count(css(".prize .lit")) == 1
+  expect tab.texts(css(".complaints li")) == ["Babu had no power, and lost 36 meals."]
+  expect advice(tab) == "The market has closed. Usiku mwema!"
+
+  // Monday's trouble was at 18:00, and has no bearing on Tuesday's clock.
+  tab.click("Next night")
+  expect tab.texts(css("#clock")) == ["20:30"]
+}
+
+test "a stopped evening puts the clock at the rush, whatever trouble the last one had" {
+  tab = open_with(:monday, fundi_without(:monday, :c3, :d3))
+  play_out(tab)
+  expect tab.texts(css("#clock")) == ["18:00"]
+  tab.click("Open the market")
+  wait(2s)
+  tab.click("Stop")
+  expect tab.texts(css("#clock, #best")) == ["20:00", "Your best is 264 meals with 71 m of cable."]
 }
 
 test "the evening plays its last tick before it ends" {

@@ -28,6 +28,19 @@ test "each night keeps its own cables and lanterns, through a reload" {
   expect tab.count(css(".week .lit")) == 3 and tab.count(css("[aria-selected=true] .lit")) == 3
 }
 
+test "cables, the night and a best are written just as earlier releases expect them" {
+  tab = open_tab("/")
+  draw(tab, [:c2, :b2])
+  skip_evening(tab)
+  tab.click("Back to the cables")
+  tab.click(css(".day", text: "Tue"))
+  cables = `[{"from":"b2","to":"c2","gauge":"thin"}]`
+  expect tab.stored(:unsent, "night-market-plans")
+    == `{"day":"tuesday","cables":[["monday",` + cables + "]]}"
+  expect tab.stored(:unsent, "night-market-bests")
+    == `[["monday",{"meals":120,"meters":18,"cables":` + cables + "}]]"
+}
+
 test "a worse evening doesn't replace the best" {
   tab = open_tab("/")
   skip_evening(tab)

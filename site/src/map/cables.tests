@@ -44,6 +44,18 @@ test "a load's tooltip changes when a stall beyond it opens" {
   expect tooltip(tab) == "These 14 m take 10.1% from each lamp beyond them."
 }
 
+test "a load's tooltip follows the clock's slider" {
+  tab = open_to_juma()
+  tab.focus("Time of evening")
+  tab.point_at(css("#map"), 265.0, 398.0)
+  wait(1s)
+  expect tooltip(tab) == "These 14 m take 10.1% from each lamp beyond them."
+  tab.press("left")
+  wait(1s)
+  expect tab.texts(css("#clock")) == ["19:50"]
+  expect tooltip(tab) == "These 14 m take 0.0% from each lamp beyond them."
+}
+
 // Points at a share of the way across the box and down it. That fails the test if a press there
 // would go to anything but the map.
 fn point_at_map_in(tab: BrowserTab, box: BoundingBox, share: F64) {

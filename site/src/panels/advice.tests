@@ -80,6 +80,22 @@ test "a press on the audience lays nothing, and the reason stays until the next 
   expect helpers.advice(tab).starts_with("Now drag")
 }
 
+test "taking a reel, or Escape, clears the reason that a press on the audience left" {
+  tab = open_night("Sat")
+  click_at(tab, 560.0, 406.0)
+  expect helpers.advice(tab) == audience
+  if each(true, false) { tab.click("Thick cable") } else { tab.press("escape") }
+  expect helpers.advice(tab).starts_with("Drag from the yellow generator")
+}
+
+test "a drag that's over the tide is still told of it after a change of reel" {
+  tab = open_night("Fri")
+  hold(tab, [:a6])
+  point_at_sea_wall(tab)
+  tab.press("1")
+  expect tab.attribute("Thick cable", "aria-pressed") == "true" and helpers.advice(tab) == tide
+}
+
 test "a stroke that's made by clicking is told of the tide too, and another night isn't" {
   tab = open_night("Fri")
   draw(tab, [:a6])

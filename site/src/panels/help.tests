@@ -22,6 +22,19 @@ test "the fundi chalks a route only for the night that's asked about" {
   expect tab.count(css(".chalk")) == 0
 }
 
+test "an evening hides the chalk and the walkways' lengths, and the hint is still on after it" {
+  tab = open_tab("/")
+  tab.click("Ask for a hint")
+  lengths = tab.texts(css(".distance"))
+  expect lengths.size == 53 and tab.count(css(".chalk")) == 1
+  tab.click("Open the market")
+  expect tab.count(css(".chalk, .distance")) == 0
+  tab.click("Stop")
+  expect tab.texts(css(".distance")) == lengths and tab.count(css(".chalk")) == 1
+  tab.click("Ask for a hint")
+  expect tab.texts(css(".distance")) == lengths and tab.count(css(".chalk")) == 0
+}
+
 test "each chalked walkway's length is on a plate that covers the chalk, either way up" {
   tab = open_tab("/")
   tab.resize(each(1366, 390), 844)

@@ -1,5 +1,7 @@
 import test_tabs { css, open_tab, role, wait }
-import ../helpers { skip_evening, wire_monday_badly }
+import ../helpers {
+  advice, ledger_meals, skip_evening, wire_monday_badly, wire_monday_like_the_fundi,
+}
 
 with test_tabs
 
@@ -31,4 +33,14 @@ test "a stall's dish is named when its row has the focus" {
   tab.press_in(role(:button, "Meals"), "tab")
   wait(1s)
   expect tab.texts(role(:tooltip)) == ["Zanzibar pizza"]
+}
+
+test "sorting by power keeps each stall's meals and trace with its name" {
+  tab = open_tab("/")
+  wire_monday_like_the_fundi(tab)
+  tab.click("Draws")
+  expect tab.texts(css(".cook")) == ["Babu", "Asha", "Juma"]
+  expect ledger_meals(tab) == ["36/36", "120/120", "144/144"]
+  tab.click(css("tbody tr:first-child .cook"))
+  expect advice(tab).starts_with("Babu reads 88% at 20:00.")
 }
