@@ -104,17 +104,23 @@ pub fn fundi_without(day: Day, from: Post, to: Post) -> List<Cable> {
   night_of(day).fundi_cables.filter(cable => cable.walkway != walkway_between(from, to))
 }
 
-// Puts these cables on the ground as another tab would, which is far quicker than drawing them.
-pub fn store_cables(tab: BrowserTab, day: Day, cables: [Cable]) {
+// Today's save of one night's cables. It's spelled out apart from progress.stet, so that a change
+// to the format there fails the tests.
+pub fn saved_plans(day: Day, cables: [Cable]) -> Text {
   saved = cables.map(cable => {
     (gauge, from, to) = (cable.gauge.name, cable.walkway.from.name, cable.walkway.to.name)
     `{"gauge":"` + gauge + `","from":"` + from + `","to":"` + to + `"}`
   })
 
-  plans = `{"day":"` + day.name + `","cables":[["` + day.name + `",[` + saved.join(",") + "]]]}"
-  tab.store(:unsent, "night-market-plans", plans)
+  `{"day":"` + day.name + `","cables":[["` + day.name + `",[` + saved.join(",") + "]]]}"
 }
 
+// Puts these cables on the ground as another tab would, which is far quicker than drawing them.
+pub fn store_cables(tab: BrowserTab, day: Day, cables: [Cable]) {
+  tab.store(:unsent, "night-market-plans", saved_plans(day, cables))
+}
+
+// Opens the page at this night, with these cables on the ground.
 pub fn open_with(day: Day, cables: [Cable]) -> BrowserTab {
   tab = open_tab("/")
   tab.click(css(".day", text: day.label))

@@ -1,13 +1,15 @@
 import test_tabs { BrowserTab, TabStorageArea, css, open_tab, wait }
 import ./helpers {
-  draw, play_out, reels, skip_evening, wire_monday_like_the_fundi, wire_monday_well,
+  draw, play_out, reels, saved_plans, skip_evening, store_cables, thick_along, thin_along,
+  wire_monday_like_the_fundi, wire_monday_well,
 }
+import ./rules/gardens { Walkway }
 import ./rules/week { night_of }
 
 with test_tabs
 
-// Opens the page with this text already in its storage.
-fn open_with(area: TabStorageArea, key: Str, text: Str) -> BrowserTab {
+// Starts the page with this text already in its storage, as when a player comes back.
+fn load_save(area: TabStorageArea, key: Str, text: Str) -> BrowserTab {
   tab = open_tab("/")
   tab.store(area, key, text, is_heard: false)
   tab.reload()
@@ -130,7 +132,7 @@ test "the game can be played and saved after its save was damaged" {
     (:unsent, "night-market-plans"),
     (:unsent, "night-market-bests"),
   )
-  tab = open_with(area, key, `{"nights":[["monday",{"cab`)
+  tab = load_save(area, key, `{"nights":[["monday",{"cab`)
   draw(tab, [:c2, :b2])
   skip_evening(tab)
   tab.reload()
@@ -147,17 +149,17 @@ test "with no room to save, each night keeps its cables while the page is open" 
   expect reels(tab) == [30, 62]
 }
 
-test "saved cables that loop, cross a lawn or overrun a reel are left out" {
-  thin =
-    [("c4", "c5"), ("c5", "d4"), ("d4", "c4"), ("a1", "d7")].map(ends => saved_cable(ends, "thin"))
-  thick = [("a1", "a2"), ("a2", "a3"), ("a3", "a4")].map(ends => saved_cable(ends, "thick"))
-  text = `{"cables":[["monday",[` + (thin + thick).join(",") + "]]]}"
-  tab = open_with(:unsent, "night-market-plans", text)
-  expect reels(tab) == [2, 49]
+test "a save that names no night opens Monday, and a cable's ends can be either way round" {
+  cables = `{"from":"c2","to":"b2","gauge":"thin"},{"gauge":"thick","from":"c3","to":"c2"}`
+  tab = load_save(:unsent, "night-market-plans", `{"cables":[["monday",[` + cables + "]]]}")
+  expect reels(tab) == [16, 62]
 }
 
-fn saved_cable(ends: (Str, Str), gauge: Str) -> Text {
-  json.fill(`{"from": ?, "to": ?, "gauge": ?}`, ends.0, ends.1, gauge)
+test "saved cables that loop, cross a lawn or overrun a reel are left out" {
+  over_lawns = Cable { walkway: Walkway { from: :a1, to: :d7, meters: 111 }, gauge: :thin }
+  cables = thin_along([:c4, :c5, :d4, :c4]) + [over_lawns] + thick_along([:a1, :a2, :a3, :a4])
+  tab = load_save(:unsent, "night-market-plans", saved_plans(:monday, cables))
+  expect reels(tab) == [2, 49]
 }
 
 // A browser that's killed can lose a minute of saves, unless they're in the :unsent area.
@@ -188,7 +190,7 @@ test "all that the first release saved is carried on, and is left as it was" {
   monday = `["monday",{"cables":[{"from":"c3","to":"c2","gauge":"thick"}],"best":{"meals":300,"meters":89}}]`
   tuesday = `["tuesday",{"cables":[{"from":"d3","to":"d4","gauge":"thin"}]}]`
   text = `{"day":"tuesday","nights":[` + "{monday},{tuesday}" + "]}"
-  tab = open_with(:local, "night-market", text)
+  tab = load_save(:local, "night-market", text)
   expect reels(tab) == [80, 104]
   tab.click("Wind in everything")
   skip_evening(tab)
@@ -334,7 +336,7 @@ test "a best from an older save gets its plan from the first evening that equals
       `{"nights":[["monday",{"best":` + score + `}],["sunday",{"best":` + sunday + "}]]}",
     ),
   )
-  tab = open_with(area, key, text)
+  tab = load_save(area, key, text)
   expect tab.texts(css("#best")) == ["Your best is 120 meals with 18 m of cable."]
   expect not tab.is_visible(lay_best)
   play_out(tab)
@@ -351,12 +353,8 @@ test "a best from an older save gets its plan from the first evening that equals
 
 test "the feast's best plan comes back whole, and is kept through another night's evening" {
   set_time_limit(120s)
-  laid = json.encode(to_saved(night_of(:sunday).fundi_cables))
-  tab = open_with(
-    :unsent,
-    "night-market-plans",
-    `{"day":"sunday","cables":[["sunday",` + laid + "]]}",
-  )
+  feast = saved_plans(:sunday, night_of(:sunday).fundi_cables)
+  tab = load_save(:unsent, "night-market-plans", feast)
   play_out(tab)
   tab.click("Wind in everything")
   tab.click(css(".day", text: "Mon"))
@@ -385,28 +383,19 @@ fn Layout.rank(self) -> (Int, Int) { (@meals, -@meters()) }
 
 fn Layout.reels_left(self) -> List<Int> { [30 - @thick, 80 - @thin] }
 
-// The walkways with thick cable, and those with thin.
-table walkways_of(layout: Layout) -> (Str, Str) {
-  :bare          => ("", "")
-  :thin_to_asha  => ("", "c2-b2")
-  :thick_to_asha => ("c2-b2", "")
-  :wasteful      => ("", "c2-b2 a7-a8")
-  :thick_at_juma => ("west-b4 b4-b5", "c2-b2 c2-c3 c3-west c3-d3")
-  :thick_trunk   => ("c2-c3 c3-west", "c2-b2 c3-d3 west-b4 b4-b5")
-}
-
-// This lays the cables as another tab would, which is far quicker than drawing them.
-fn put_on_ground(tab: BrowserTab, layout: Layout) {
-  (thick, thin) = walkways_of(layout)
-  var kept = List<Text>()
-  for (names, gauge) in [(thick, "thick"), (thin, "thin")] {
-    for name in names.words() {
-      (from, some(to)) = name.cut('-') else panic("a walkway has two ends")
-      kept.push(saved_cable((from, to), gauge))
-    }
+fn Layout.cables(self) -> List<Cable> {
+  match self {
+    :bare => []
+    :thin_to_asha => thin_along([:c2, :b2])
+    :thick_to_asha => thick_along([:c2, :b2])
+    :wasteful => thin_along([:c2, :b2]) + thin_along([:a7, :a8])
+    :thick_at_juma =>
+      thick_along([:west, :b4, :b5]) + thin_along([:b2, :c2, :c3, :west]) + thin_along([:c3, :d3])
+    :thick_trunk => thick_along([:c2, :c3, :west])
+      + thin_along([:c2, :b2])
+      + thin_along([:c3, :d3])
+      + thin_along([:west, :b4, :b5])
   }
-
-  tab.store(:unsent, "night-market-plans", `{"cables":[["monday",[` + kept.join(",") + "]]]}")
 }
 
 type Ending = midnight | stopped | left_for_tuesday | reloaded
@@ -440,7 +429,7 @@ test "after each evening, the plan on offer is the first that earned the best sc
   }
 
   for (layout, ending) in evenings {
-    put_on_ground(tab, layout)
+    store_cables(tab, :monday, layout.cables())
     play_until(tab, ending)
     if ending == :midnight { finished.push(layout) }
 

@@ -96,10 +96,7 @@ fn in_each_state(tab: BrowserTab, look: fn()) {
   look()
   tab.press("escape")
   tab.tap("Close the trace")
-  way = [("d4", "d3"), ("d3", "c3"), ("c3", "c2"), ("c2", "c1"), ("c2", "b2")].map(
-    ((from, to)) => `{"gauge":"thin","from":"` + from + `","to":"` + to + `"}`
-  )
-  tab.store(:unsent, "night-market-plans", `{"cables":[["sunday",[` + way.join(",") + "]]]}")
+  store_cables(tab, :sunday, thin_along([:d4, :d3, :c3, :c2, :c1]) + thin_along([:c2, :b2]))
   expect advice(tab).starts_with("It's too dim for Zuhura, Khamis and Omari.")
   look()
   tab.tap("Next dim lamp")

@@ -1,5 +1,5 @@
 import test_tabs { BrowserTab, css, open_tab }
-import ../helpers { click_at, draw, hold, point_at, reels, wire_monday_well }
+import ../helpers { click_at, draw, hold, open_with, point_at, reels, wire_monday_well }
 
 with test_tabs
 
@@ -47,16 +47,10 @@ test "a plan is called ready once the stroke that mends it is laid, and not befo
 const tide = "The tide has closed that walkway, so cable has to go round."
 const audience = "The audience has closed that walkway, so cable has to go round."
 
-fn open_night(day: Str) -> BrowserTab {
-  tab = open_tab("/")
-  tab.click(css(".day", text: day))
-  tab
-}
-
 fn point_at_sea_wall(tab: BrowserTab) { tab.point_at(css("#map"), 561.0, 36.0) }
 
 test "a drag is told of the tide while it's over it, and then lays the detour" {
-  tab = open_night("Fri")
+  tab = open_with(:friday, [])
   hold(tab, [:a6])
   expect helpers.advice(tab).starts_with("Now drag")
   point_at_sea_wall(tab)
@@ -68,7 +62,7 @@ test "a drag is told of the tide while it's over it, and then lays the detour" {
 }
 
 test "a press on the audience lays nothing, and the reason stays until the next press" {
-  tab = open_night("Sat")
+  tab = open_with(:saturday, [])
   tab.point_at(css("#map"), 560.0, 406.0)
   expect helpers.advice(tab) != audience
   tab.pointer_down()
@@ -81,7 +75,7 @@ test "a press on the audience lays nothing, and the reason stays until the next 
 }
 
 test "taking a reel, or Escape, clears the reason that a press on the audience left" {
-  tab = open_night("Sat")
+  tab = open_with(:saturday, [])
   click_at(tab, 560.0, 406.0)
   expect helpers.advice(tab) == audience
   if each(true, false) { tab.click("Thick cable") } else { tab.press("escape") }
@@ -89,7 +83,7 @@ test "taking a reel, or Escape, clears the reason that a press on the audience l
 }
 
 test "a drag that's over the tide is still told of it after a change of reel" {
-  tab = open_night("Fri")
+  tab = open_with(:friday, [])
   hold(tab, [:a6])
   point_at_sea_wall(tab)
   tab.press("1")
@@ -97,7 +91,7 @@ test "a drag that's over the tide is still told of it after a change of reel" {
 }
 
 test "a stroke that's made by clicking is told of the tide too, and another night isn't" {
-  tab = open_night("Fri")
+  tab = open_with(:friday, [])
   draw(tab, [:a6])
   point_at_sea_wall(tab)
   expect helpers.advice(tab) == tide
@@ -108,7 +102,7 @@ test "a stroke that's made by clicking is told of the tide too, and another nigh
 }
 
 test "a short reel or a loop comes before the tide" {
-  tab = open_night("Fri")
+  tab = open_with(:friday, [])
   hold(tab, [:a6, :a7, :b7, :b6, :a6])
   point_at_sea_wall(tab)
   expect helpers.advice(tab) == "That would close a loop, so it's refused and costs no cable."
