@@ -18,6 +18,34 @@ pub fn draw(tab: BrowserTab, posts: [Post]) {
   tab.pointer_up()
 }
 
+// The ways of making a stroke.
+pub type Way = dragging | clicking | keys
+
+// Takes a stroke from one post to another, and leaves it half made. By keys, it starts at the
+// keyboard's cursor, which has to be at `from`, and `arrows` lead from there to `to`.
+pub fn half_make(tab: BrowserTab, way: Way, from: Post, to: Post, arrows: [Str]) {
+  match way {
+    :dragging => hold(tab, [from, to])
+    :clicking => {
+      draw(tab, [from])
+      point_at(tab, to)
+    }
+    :keys => {
+      tab.press_in(css("#map"), "enter")
+      for arrow in arrows { tab.press_in(css("#map"), arrow) }
+    }
+  }
+}
+
+// Lays a stroke that's half made as far as `to`.
+pub fn finish(tab: BrowserTab, way: Way, to: Post) {
+  match way {
+    :dragging => tab.pointer_up()
+    :clicking => draw(tab, [to])
+    :keys => tab.press("enter")
+  }
+}
+
 pub fn click_at(tab: BrowserTab, x: F64, y: F64) {
   tab.point_at(css("#map"), x, y)
   tab.pointer_down()

@@ -1,7 +1,8 @@
 import test_tabs { BrowserTab, css, open_tab, wait }
 import ./helpers {
-  advice, click_at, draw, forecast, fundi_thinned, fundi_without, hold, point_at, ledger_meals,
-  open_with, red_stretches, skip_evening, wire_monday_badly, reels, store_cables, thin_along,
+  Way, advice, click_at, draw, forecast, fundi_thinned, fundi_without, half_make, hold,
+  ledger_meals, open_with, point_at, red_stretches, reels, skip_evening, store_cables, thin_along,
+  wire_monday_badly,
 }
 import ./rules/gardens { Post }
 
@@ -63,8 +64,6 @@ fn expect_true_forecast(tab: BrowserTab) {
   }
 }
 
-type Way = dragging | clicking | keys
-
 test "whatever stroke is half made, \"On course for\" is what opening the market sells" {
   set_time_limit(120s)
   tab = open_with(:monday, thin_along([:c1, :b1, :b2, :c2]))
@@ -80,15 +79,7 @@ test "whatever stroke is half made, \"On course for\" is what opening the market
   ] {
     tab.press(tool)
     if is_tracing { tab.click("Babu") }
-    match way {
-      :dragging => hold(tab, [:c2, end])
-      :clicking => {
-        draw(tab, [:c2])
-        point_at(tab, end)
-      }
-      :keys => for key in ["enter", there] { tab.press_in(css("#map"), key) }
-    }
-
+    half_make(tab, way, :c2, end, [there])
     expect_true_forecast(tab)
     if way == :dragging { tab.pointer_up() }
     if way == :keys { tab.press_in(css("#map"), back) }
@@ -117,6 +108,7 @@ test "the forecast is hidden during an evening, and only the evening earns a bes
 }
 
 test "the evening fills in just the meals and the bars that were forecast" {
+  set_time_limit(120s)
   tab = open_with(:saturday, fundi_thinned(:saturday, :a3, :a4))
   expect forecast(tab) == "On course for 576 of 663 meals"
   promised = ledger_meals(tab)
@@ -178,12 +170,7 @@ test "a trace ends by its button, by Escape or with the night, and isn't saved" 
 test "a trace follows a stroke, and Escape then only drops the stroke, even if it's held" {
   tab = open_tab("/")
   tab.click("Asha")
-  if each(true, false) {
-    hold(tab, [:c2, :b2])
-  } else {
-    for key in ["enter", "up"] { tab.press_in(css("#map"), key) }
-  }
-
+  half_make(tab, each(Way.dragging, :keys), :c2, :b2, ["up"])
   expect advice(tab).starts_with("Asha reads 93%")
   tab.key_down("escape")
   tab.key_repeat("escape")

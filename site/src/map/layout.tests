@@ -1,6 +1,7 @@
 import test_tabs { BoundingBox, BrowserTab, css, open_blank_tab, open_tab, wait }
 import ../helpers {
-  advice, encloses, forecast, fundi_thinned, offer, reels, skip_evening, store_cables, thin_along,
+  advice, encloses, forecast, fundi_thinned, half_make, offer, reels, skip_evening, store_cables,
+  thin_along,
 }
 import ../rules/night { Day }
 import ../rules/week { night_of }
@@ -87,10 +88,9 @@ fn in_each_state(tab: BrowserTab, look: fn()) {
   expect advice(tab) == "Khamis has no power." and offer(tab) == "Connect (38 m)"
   look()
 
-  // These keys begin a stroke from the generator to Khamis.
+  // This stroke is from the generator to Khamis.
   is_upright = tab.attribute(css("#map"), "viewBox") == "0 0 616 1120"
-  keys = if is_upright { ["enter", "up", "left"] } else { ["enter", "left", "up"] }
-  for key in keys { tab.press_in(css("#map"), key) }
+  half_make(tab, :keys, :d4, :c3, if is_upright { ["up", "left"] } else { ["left", "up"] })
   scroll_to_top(tab)
   expect advice(tab).ends_with("bright enough.") and offer(tab) == "Connect (38 m)"
   look()

@@ -1,5 +1,7 @@
 import test_tabs { BrowserTab, css, open_tab }
-import ../helpers { click_at, draw, hold, open_with, point_at, reels, wire_monday_well }
+import ../helpers {
+  Way, click_at, draw, finish, half_make, hold, open_with, point_at, reels, wire_monday_well,
+}
 
 with test_tabs
 
@@ -8,11 +10,9 @@ test "the player isn't told to open the market while the last stall's cable is o
   wire_monday_well(tab)
   tab.click("Undo")
   draw(tab, [:c3, :d3])
-  for key in ["enter", "up"] { tab.press_in(css("#map"), key) }
+  half_make(tab, :keys, :c2, :b2, ["up"])
   expect helpers.advice(tab) == "Every open stall would be bright. Finish the stroke to lay it."
 }
-
-type Way = dragging | clicking | keys
 
 test "a plan is called ready once the stroke that mends it is laid, and not before" {
   set_time_limit(120s)
@@ -24,23 +24,10 @@ test "a plan is called ready once the stroke that mends it is laid, and not befo
   if each(false, true) { draw(tab, [:c3, :west]) }
   tab.click("Thick cable")
   way = each(Way.all)
-  match way {
-    :dragging => hold(tab, [:c2, :west])
-    :clicking => {
-      draw(tab, [:c2])
-      point_at(tab, :west)
-    }
-    :keys => for key in ["enter", "right", "right", "up"] { tab.press_in(css("#map"), key) }
-  }
-
+  half_make(tab, way, :c2, :west, ["right", "right", "up"])
   expect tab.count(css(".lamp.trading")) == 3
   expect not helpers.advice(tab).contains("open the market")
-  match way {
-    :dragging => tab.pointer_up()
-    :clicking => draw(tab, [:west])
-    :keys => tab.press("enter")
-  }
-
+  finish(tab, way, :west)
   expect helpers.advice(tab).contains("open the market")
 }
 
