@@ -1,5 +1,6 @@
 import test_tabs { BoundingBox, BrowserTab, css, open_tab, wait }
-import ./helpers { advice, draw, encloses, open_with, reels, skip_evening }
+import ./helpers { advice, draw, open_with, reels, skip_evening }
+import ./measuring { encloses, point_in }
 import ./rules/geometry { Point }
 import ./rules/night { Day }
 import ./rules/week { night_of }
@@ -9,10 +10,7 @@ with test_tabs
 type Device = mouse | finger
 
 // A spot is a place in the window, which stays put when the page scrolls or a dialog closes.
-fn middle_of(tab: BrowserTab, target: Str) -> Point {
-  box = tab.bounding_box(target)
-  Point { x: box.x + box.width / 2.0, y: box.y + box.height / 2.0 }
-}
+fn middle_of(tab: BrowserTab, target: Str) -> Point { point_in(tab.bounding_box(target), 0.5, 0.5) }
 
 // Presses whatever is there, and lets go.
 fn press_at(tab: BrowserTab, spot: Point, device: Device = :mouse) {

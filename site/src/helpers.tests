@@ -1,4 +1,4 @@
-import test_tabs { BoundingBox, BrowserTab, css, open_tab }
+import test_tabs { BrowserTab, css, open_tab }
 import ./rules/gardens { Post, walkway_between, walkways_along }
 import ./rules/network { Cable }
 import ./rules/night { Day }
@@ -61,14 +61,6 @@ pub fn advice(tab: BrowserTab) -> Text { tab.texts(css("#advice")).join("") }
 
 // What the button that connects a stall says, or nothing if it isn't there.
 pub fn offer(tab: BrowserTab) -> Text { tab.texts(css(".connect")).join("") }
-
-// This allows for the browser's rounding.
-pub fn encloses(outer: BoundingBox, inner: BoundingBox) -> Bool {
-  inner.x > outer.x - 0.1
-    and inner.x + inner.width < outer.x + outer.width + 0.1
-    and inner.y > outer.y - 0.1
-    and inner.y + inner.height < outer.y + outer.height + 0.1
-}
 
 // This is Monday's network all in thin cable, except for the 18 m to Asha. Juma is too dim in it.
 pub fn wire_monday_badly(tab: BrowserTab) {

@@ -2,6 +2,7 @@ import test_tabs { BoundingBox, BrowserTab, css, role, wait }
 import ../helpers {
   click_at, draw, open_with, reels, store_cables, swap_to_thick, thick_along, thin_along,
 }
+import ../measuring { in_map_units, point_in }
 
 with test_tabs
 
@@ -59,10 +60,8 @@ test "a load's tooltip follows the clock's slider" {
 // Points at a share of the way across the box and down it. That fails the test if a press there
 // would go to anything but the map.
 fn point_at_map_in(tab: BrowserTab, box: BoundingBox, share: F64) {
-  map = tab.bounding_box(css("#map"))
-  scale = 1120.0 / max(map.width, map.height)
-  (x, y) = (box.x + box.width * share - map.x, box.y + box.height * share - map.y)
-  tab.point_at(css("#map"), x * scale, y * scale)
+  spot = point_in(in_map_units(tab, box), share, share)
+  tab.point_at(css("#map"), spot.x, spot.y)
 }
 
 test "a press reaches the map through any part of a load's tooltip, with the map either way up" {

@@ -1,8 +1,9 @@
 import test_tabs { BoundingBox, BrowserTab, css, open_blank_tab, open_tab, wait }
 import ../helpers {
-  advice, encloses, forecast, fundi_thinned, half_make, offer, reels, skip_evening, store_cables,
+  advice, forecast, fundi_thinned, half_make, offer, reels, skip_evening, store_cables,
   thin_along,
 }
+import ../measuring { encloses }
 import ../rules/night { Day }
 import ../rules/week { night_of }
 

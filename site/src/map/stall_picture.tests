@@ -1,5 +1,5 @@
 import test_tabs { css, open_tab, wait }
-import ../rules/gardens
+import ../measuring { in_map_units, point_in }
 import ../rules/geometry { Point }
 import ../rules/gesture { Gesture }
 import ../rules/night { Day }
@@ -17,15 +17,12 @@ test "all of a stall's picture counts as that stall, or as a post or a walkway b
   for day in Day.all {
     tab.click(css(".day", text: day.label))
     tonight = night_of(day)
-    map = tab.bounding_box(css("#map"))
-    scale = gardens.width / max(map.width, map.height)
     for stall in tonight.market.stalls {
-      box = tab.bounding_box(css(".stall[data-stall={stall.name}]"))
+      box = in_map_units(tab, tab.bounding_box(css(".stall[data-stall={stall.name}]")))
       for across in 0..=8 {
         for down in 0..=8 {
-          x = (box.x + box.width * F64(across) / 8.0 - map.x) * scale
-          y = (box.y + box.height * F64(down) / 8.0 - map.y) * scale
-          point = if is_flipped { Point { x: y, y: x } } else { Point { x, y } }
+          spot = point_in(box, F64(across) / 8.0, F64(down) / 8.0)
+          point = if is_flipped { Point { x: spot.y, y: spot.x } } else { spot }
           target = Gesture.idle.target_at(tonight, point)
           expect target == :stall(stall.post) or target is :post(_) | :walkway(_)
         }

@@ -3,6 +3,7 @@ import ../helpers {
   advice, forecast, fundi_thinned, losses, marks, open_with, red_stretches, reels, swap_to_thick,
   thin_along, wire_monday_badly,
 }
+import ../measuring { in_map_units }
 import ../rules/gardens { Post }
 import ../rules/night { Day }
 import ../rules/week { night_of }
@@ -89,20 +90,13 @@ test "names that were clear of a trace move when the map is turned on its side" 
   expect_names_and_figures_apart(tab)
 }
 
-// A box as the browser drew it, in the map's units and measured from `origin`.
-fn measured(tab: BrowserTab, box: BoundingBox, origin: Point) -> BoundingBox {
-  map = tab.bounding_box(css("#map"))
-  scale = 1120.0 / max(map.width, map.height)
-  BoundingBox {
-    x: (box.x - map.x) * scale - origin.x,
-    y: (box.y - map.y) * scale - origin.y,
-    width: box.width * scale,
-    height: box.height * scale,
-  }
-}
-
 fn moved(box: BoundingBox, by: Point) -> BoundingBox {
   BoundingBox { ..box, x: box.x + by.x, y: box.y + by.y }
+}
+
+// A box as the browser drew it, in the map's units and measured from `origin`.
+fn measured(tab: BrowserTab, box: BoundingBox, origin: Point) -> BoundingBox {
+  moved(in_map_units(tab, box), Point { x: -origin.x, y: -origin.y })
 }
 
 // This measures one cable's marks and one lowered name in the browser, and then tries them all over

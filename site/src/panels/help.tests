@@ -1,5 +1,5 @@
 import test_tabs { css, open_tab, wait }
-import ../helpers { encloses }
+import ../measuring { encloses }
 
 with test_tabs
 
