@@ -126,3 +126,14 @@ test "each tooltip takes the focus, or is on a cable whose figures the cursor sh
   tab.press("tab")
   expect tab.texts(css(".cost text")) == []
 }
+
+test "the busiest night fits the window's width, with its controls in view" {
+  tab = open_tab("/")
+  tab.click(css(".day", text: "Sun"))
+  for (width, height) in [(360, 740), (768, 1024), (1060, 700), (1366, 650), (1920, 1080)] {
+    tab.resize(width, height)
+    expect not tab.overflows_horizontally(css("html, .ledger, .toolbar"))
+    button = tab.bounding_box("Open the market")
+    expect button.y + button.height <= F64(height)
+  }
+}

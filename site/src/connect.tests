@@ -4,7 +4,9 @@ import ./helpers {
   store_cables, thick_along, thin_along,
 }
 import ./map/layout { path_along }
+import ./measuring { expect_in_view_and_apart, open_phone }
 import ./rules/network { Cable }
+import ./rules/week { night_of }
 
 with test_tabs
 
@@ -206,4 +208,23 @@ test "one connection fills two gaps, and one Undo takes back both cables" {
     == "Juma reads 68% at 20:00. Swap the marked 14 m to thick for 77%, bright enough."
   tab.click("Undo")
   expect shows(tab, cables) and reels(tab) == [17, 31]
+}
+
+test "on a phone, a stall is connected with one tap, and a second tap changes nothing" {
+  set_time_limit(120s)
+  (width, height) = each((390, 664), (844, 390))
+  (tab, screen) = open_phone(width, height)
+  branch = thin_along([:a6, :a7, :a8])
+  store_cables(tab, :sunday, night_of(:sunday).fundi_cables.filter(cable => not branch.has(cable)))
+  tab.tap("Ali")
+  expect advice(tab) == "Ali has no power." and forecast(tab) == "On course for 918 of 978 meals"
+  shown = tab.bounding_boxes(css("#advice, .advice button, .lamp[data-stall=Ali]"))
+  expect shown.size == 4 and not tab.overflows_horizontally(css("html, #advice, .connect"))
+  expect_in_view_and_apart(screen, shown)
+  button = tab.bounding_box("Connect (28 m)")
+  expect button.width >= 44.0 and button.height >= 36.0
+  tab.tap("Connect (28 m)")
+  expect advice(tab).starts_with("Ali reads 79% at 21:00.")
+  expect forecast(tab) == "On course for 978 of 978 meals"
+  expect not tab.bounding_boxes(css(".dock button")).any(other => other.overlaps(button))
 }

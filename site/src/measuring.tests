@@ -1,5 +1,5 @@
 // Helpers for the tests that measure what the browser drew.
-import test_tabs { BoundingBox, BrowserTab, css }
+import test_tabs { BoundingBox, BrowserTab, css, open_blank_tab }
 import ./rules/gardens
 import ./rules/geometry { Point }
 
@@ -26,5 +26,26 @@ pub fn in_map_units(tab: BrowserTab, box: BoundingBox) -> BoundingBox {
     y: (box.y - map.y) * scale,
     width: box.width * scale,
     height: box.height * scale,
+  }
+}
+
+// Opens Sunday, the busiest night, and gives the screen's box too. A touch screen makes Stet's
+// controls larger, and so leaves less room.
+pub fn open_phone(width: Int, height: Int) -> (BrowserTab, BoundingBox) {
+  tab = open_blank_tab()
+  tab.add_touch_screen()
+  tab.resize(width, height)
+  tab.visit("/")
+  tab.click(css(".day", text: "Sun"))
+  (tab, BoundingBox { x: 0.0, y: 0.0, width: F64(width), height: F64(height) })
+}
+
+// Everything that a player reads or presses around the map.
+pub const controls = "#clock, .timeline input, #forecast, #mark, .timeline button, #advice, .advice button, .toolbar button, #meals"
+
+pub fn expect_in_view_and_apart(screen: BoundingBox, boxes: [BoundingBox]) {
+  for i, box in boxes {
+    expect encloses(screen, box)
+    for other in boxes[..i] { expect not box.overlaps(other) }
   }
 }

@@ -1,4 +1,5 @@
 import test_tabs { BrowserTab, css, open_tab, wait }
+import ../helpers { reels }
 
 with test_tabs
 
@@ -49,4 +50,19 @@ test "a cable with no load has its figures while it's powered, and none once it'
   // This winds in the cable from c3 to the generator, and goes back to c3.
   for key in ["3", "left", "enter", "left", "enter", "right"] { tab.press(key) }
   expect tab.count(css(".cable.dead")) == 2 and tab.count(css(".load, .cost")) == 0
+}
+
+test "a finger on a lawn scrolls the page" {
+  tab = open_tab("/")
+  tab.resize(390, 700)
+  wait(100ms)
+  map = tab.bounding_box(css("#map"))
+  dock = tab.bounding_box(css(".dock"))
+  tab.finger_down(css("#map"), 308.0, 280.0)
+
+  // The finger slides up 100 pixels. It's aimed from the dock, which doesn't move with the page.
+  tab.finger_move(css(".dock"), dock.width / 2.0, map.y + map.height / 4.0 - 100.0 - dock.y)
+  tab.finger_up()
+  expect 95.0 < map.y - tab.bounding_box(css("#map")).y < 105.0
+  expect reels(tab) == [30, 80]
 }

@@ -2,6 +2,7 @@ import test_tabs { css, open_tab, role, wait }
 import ../helpers {
   advice, ledger_meals, skip_evening, wire_monday_badly, wire_monday_like_the_fundi,
 }
+import ../measuring { expect_in_view_and_apart, open_phone }
 
 with test_tabs
 
@@ -43,4 +44,16 @@ test "sorting by power keeps each stall's meals and trace with its name" {
   expect ledger_meals(tab) == ["36/36", "120/120", "144/144"]
   tab.click(css("tbody tr:first-child .cook"))
   expect advice(tab).starts_with("Babu reads 88% at 20:00.")
+}
+
+test "choosing a name brings its lamp and the advice into view" {
+  set_time_limit(120s)
+  (width, height) = each((390, 664), (844, 390), (1024, 600), (1366, 500))
+  (tab, screen) = open_phone(width, height)
+  for name in ["Babu", "Mosi", "Rehema"] {
+    tab.click(name)
+    shown = tab.bounding_boxes(css(".lamp[data-stall={name}], .dock"))
+    expect shown.size == 2
+    expect_in_view_and_apart(screen, shown)
+  }
 }

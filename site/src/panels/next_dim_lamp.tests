@@ -1,7 +1,9 @@
 import test_tabs { BrowserTab, css }
 import ../helpers {
-  advice, forecast, fundi_thinned, losses, marks, open_with, swap_to_thick, thin_along,
+  advice, forecast, fundi_thinned, losses, marks, open_with, store_cables, swap_to_thick,
+  thin_along,
 }
+import ../measuring { controls, expect_in_view_and_apart, open_phone }
 
 with test_tabs
 
@@ -47,4 +49,24 @@ test "the swap that the button finds mends the forecast, which earns nothing" {
   tab.reload()
   expect forecast(tab) == "On course for 978 of 978 meals"
   expect tab.count(css("#best, .lantern.lit")) == 0
+}
+
+test "on a phone, the next dim lamp is traced and closed from the first screen" {
+  set_time_limit(120s)
+  (width, height) = each((844, 390), (390, 664))
+  (tab, screen) = open_phone(width, height)
+  store_cables(tab, :sunday, fundi_thinned(:sunday, :a2, :a3))
+  expect tab.is_visible("On course for 942 of 978 meals") and tab.is_visible("Next dim lamp")
+  expect_in_view_and_apart(screen, tab.bounding_boxes(css("header, " + controls)))
+  tab.tap("Next dim lamp")
+  expect advice(tab).starts_with("Asha reads 69%")
+  expect_in_view_and_apart(screen, tab.bounding_boxes(css(".lamp.too_dim, " + controls)))
+  figures = tab.bounding_boxes(css(".leg rect"))
+  expect figures.size == 7
+  for reading in tab.bounding_boxes(css(".lamp text")) {
+    expect not figures.any(figure => figure.overlaps(reading))
+  }
+
+  tab.tap("Close the trace")
+  expect tab.count(css(".leg")) == 0
 }
