@@ -1,11 +1,12 @@
 // The thin cable that would bring power to a post with the fewest new meters.
-import ./gardens {
-  Post, Route, Slope, Walkway, cheapest_route, cost, has_no_repeats, is_fenced, is_route,
-}
+import ./gardens { Post, Walkway }
+import ./lists { has_no_repeats }
 import ./network { Cable, Network, crosses, is_sealed }
 import ./plan {
   Outcome, Plan, closes_a_loop, covers, is_in_loop, length_laid, only_adds, with_stroke,
 }
+import ./route_specs { Slope, cost, is_fenced, is_route }
+import ./routes { Route, cheapest_route }
 
 part proofs/connecting
 

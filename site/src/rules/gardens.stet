@@ -2,8 +2,6 @@
 import json { Json }
 import ./geometry { Point }
 
-part proofs/gardens
-
 pub const width = 1120.0
 pub const height = 616.0
 
@@ -107,112 +105,5 @@ pub fn walkways_along(posts: [Post]) -> List<Walkway> {
 
   List.filled_by(max(posts.size - 1, 0), i => {
     walkway_between(posts[i], posts[i + 1]) else panic("the posts aren't neighbors")
-  })
-}
-
-pub spec fn has_no_repeats<T: Equal>(items: [T]) -> Bool {
-  every later in 0..items.size {
-    every earlier in 0..later { items[earlier] != items[later] }
-  }
-}
-
-// The posts on a shortest way from `start` to `goal` over the `open` walkways, with both ends.
-pub fn shortest_route(open: [Walkway], start: Post, goal: Post) -> List<Post>? {
-  claim if result is some(posts) {
-    posts.first() == start and posts.last() == goal and has_no_repeats(posts)
-  }
-
-  cheapest_route(open, [], [start], goal)?.posts
-}
-
-// `way` has the walkway from each of the posts to the next. `meters` leaves out any that are free.
-pub data Route { posts: List<Post>, way: List<Walkway>, meters: Int }
-
-pub spec fn cost(walkway: Walkway, free: [Walkway]) -> Int {
-  if free.has(walkway) { 0 } else { Int(walkway.meters) }
-}
-
-pub spec fn is_route(route: Route, open: [Walkway], free: [Walkway], starts: [Post]) -> Bool {
-  route.posts.size == route.way.size + 1
-    and starts.has(route.posts[0])
-    and route.meters == route.way.sum(walkway => cost(walkway, free))
-    and every i in 0..route.way.size {
-      open.has(route.way[i]) and route.way[i].other_end(route.posts[i]) == route.posts[i + 1]
-    }
-}
-
-// A height for each post. Those that aren't `below` are at the `top`.
-pub spec data Slope { below: Map<Post, Int>, top: Int }
-
-pub spec fn Slope.height(self, post: Post) -> Int { @below.get(post) else @top }
-
-// The starts are at the bottom, and no walkway climbs more than it costs. So nothing gets from a
-// start to a post for less than that post's height.
-pub spec fn Slope.is_gentle(self, open: [Walkway], free: [Walkway], starts: [Post]) -> Bool {
-  (every start in starts { @height(start) == 0 }) and every walkway in open {
-    @height(walkway.to) - @height(walkway.from) <= cost(walkway, free)
-      and @height(walkway.from) - @height(walkway.to) <= cost(walkway, free)
-  }
-}
-
-// The starts are all in `side`, and no open walkway leads out of it.
-pub spec fn is_fenced(side: [Post], open: [Walkway], starts: [Post]) -> Bool {
-  (every start in starts { side.has(start) })
-    and every walkway in open { side.has(walkway.from) == side.has(walkway.to) }
-}
-
-// A route to `goal` over the `open` walkways, with the fewest meters that aren't `free`. Of
-// `starts` that are equally near, it's from the first on the map.
-pub fn cheapest_route(open: [Walkway], free: [Walkway], starts: [Post], goal: Post) -> Route? {
-  claim if result is some(route) {
-    is_route(route, open, free, starts)
-      and route.posts.last() == goal
-      and has_no_repeats(route.posts)
-  }
-
-  claim if result is some(route) {
-    any slope: Slope {
-      slope.is_gentle(open, free, starts) and slope.height(goal) == route.meters
-    }
-  }
-
-  claim if result is none {
-    any side: List<Post> { is_fenced(side, open, starts) and not side.has(goal) }
-  }
-
-  var reached = Map<Post, Int>()
-  var routes = starts.map(start => Route { posts: [start], way: [], meters: 0 })
-  loop {
-    invariant not reached.has(goal)
-    invariant every route in routes { is_route(route, open, free, starts) and route.meters >= 0 }
-    invariant every route in routes { is_under_way(route.posts, reached) }
-    invariant every _, meters in reached {
-      meters >= 0 and every route in routes { meters <= route.meters }
-    }
-
-    invariant every start in starts { is_within(start, 0, reached, routes) }
-    invariant is_followed_up(open, free, reached, routes)
-
-    routes.sort_by(route => (-route.meters, -Int(route.posts[0])))
-    proof ends_fenced_in(open, free, starts, goal, reached, routes)
-    spec waiting = routes
-    best = try routes.pop()
-    proof slopes_gently(open, free, starts, Slope { below: reached, top: best.meters }, waiting)
-    end = best.posts[best.posts.size - 1]
-    if end == goal { return best }
-    if reached.has(end) { continue }
-
-    reached[end] = best.meters
-    routes.append(steps_on(best, open, free))
-  }
-}
-
-// The routes that go one walkway further.
-fn steps_on(route: Route, open: [Walkway], free: [Walkway]) -> List<Route> {
-  end = route.posts[route.posts.size - 1]
-  open.filter_map(walkway => {
-    next = try walkway.other_end(end)
-    meters = route.meters + if free.has(walkway) { 0 } else { Int(walkway.meters) }
-    Route { posts: route.posts + [next], way: route.way + [walkway], meters }
   })
 }

@@ -1,8 +1,9 @@
 // Turns presses, moves and releases into strokes. A stroke can be dragged, or made by clicking its
 // two ends, or by clicking a single walkway.
-import ./gardens { Post, Walkway, shortest_route, walkways_along }
+import ./gardens { Post, Walkway, walkways_along }
 import ./geometry { Point }
 import ./night { Night, Obstacle }
+import ./routes { shortest_route }
 
 // How near the pointer has to be. A drag gets more leeway, since people cut corners.
 const post_reach = 36.0

@@ -1,5 +1,6 @@
 // The player's plan: a network, and the two reels that it's paid out from, a stroke at a time.
-import ./gardens { Post, Walkway, has_no_repeats }
+import ./gardens { Post, Walkway }
+import ./lists { has_no_repeats }
 import ./network { Cable, Gauge, Network, crosses }
 
 part proofs/plan

@@ -1,9 +1,10 @@
 import ../helpers { thin_along }
 import ./clock { tick_at }
-import ./gardens { shortest_route, walkways_along }
+import ./gardens { walkways_along }
 import ./network { Edit, Gauge, network_after }
 import ./night { Day }
 import ./plan { Reels }
+import ./routes { shortest_route }
 import ./week { night_of }
 
 fn find(day: Day, cables: [Cable], name: Str, tick: Tick) -> Finding {

@@ -1,4 +1,12 @@
-// The lemmas behind the claims of connection_to.
+// The lemmas behind the claims of connection_to. They build on the search's slopes and fences, so
+// read route_specs.stet first. These four make the argument, and gaps_before uses each of them:
+//
+// - has_no_rival: if the search finds nothing, the goal is outside a fence that no cable can cross.
+// - is_unbeaten: any network that powers the goal has to climb to its height. Cable that's already
+//   laid lies level, so each meter of the climb takes a meter of new cable.
+// - closes_no_loop: the route never goes downhill, and each gap in it climbs. So a contour line
+//   through a gap crosses no other cable, as it would have to if the gap were part of a loop.
+// - fills_the_route: once its gaps are filled, the route has cable all along it, and carries power.
 part of connecting
 
 // The search starts from just the posts with power, and just the cable that's cut off is free.

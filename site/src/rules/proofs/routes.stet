@@ -1,5 +1,5 @@
 // What cheapest_route knows as it searches, and the lemmas behind its claims.
-part of gardens
+part of routes
 
 // A route that has come only through posts that were reached, and through each once.
 spec fn is_under_way(posts: [Post], reached: Map<Post, Int>) -> Bool {

@@ -1,0 +1,7 @@
+// What the claims say about lists of anything.
+
+pub spec fn has_no_repeats<T: Equal>(items: [T]) -> Bool {
+  every later in 0..items.size {
+    every earlier in 0..later { items[earlier] != items[later] }
+  }
+}
