@@ -21,8 +21,9 @@ pub var shows_hint = false
 // The stall whose lamp is being traced.
 pub var traced: Stall? = none
 
-// Each stall's whole evening is worked out as the market opens, and kept until the plan changes.
-pub var diaries: List<Diary> = []
+// Each stall's whole evening is worked out as the market opens, for the clock to play back. It's
+// empty while the player is planning.
+pub var playback: List<Diary> = []
 
 var history = undo.History<Plan>.new()
 
@@ -35,11 +36,11 @@ pub live best = progress.best(@day)
 pub live can_lay_best =
   @phase == :planning and @best?.cables is some(cables) and not @laid.holds_just(cables)
 
-// How much of the diaries the player has seen.
+// How much of the evening the player has seen.
 pub live played_to: Tick = if @phase == :playing { @tick } else { midnight }
 
 pub live score = Score {
-  meals: u16(meals_sold(@diaries, @played_to)),
+  meals: u16(meals_sold(@playback, @played_to)),
   meters: u16(@laid.total_used()),
 }
 
@@ -48,8 +49,11 @@ tested claim @laid.reels == @tonight.reels and @laid.wires.generator == @tonight
 tested claim @laid.wires.cables.all(cable => @tonight.is_open(cable.walkway))
 tested claim if @traced is some(stall) { @phase == :planning and @tonight.market.stalls.has(stall) }
 
-tested claim (@phase == :planning and @diaries.is_empty())
-  or @diaries == @tonight.market.diaries(@laid.wires)
+tested claim if @phase == :planning {
+  @playback.is_empty()
+} else {
+  @playback == @tonight.market.diaries(@laid.wires)
+}
 
 task run_clock {
   run while @phase == :playing
@@ -74,8 +78,7 @@ fn begin(chosen: Day) {
   @laid = saved_plan(chosen)
   @shows_hint = false
   @history.clear()
-  @diaries = []
-  return_to_planning()
+  plan_at(@tonight.market.rush_hour())
 }
 
 pub fn go_to(chosen: Day) {
@@ -89,7 +92,7 @@ pub fn adopt(take next: Plan) {
   if @phase != :planning or next.wires.cables == @laid.wires.cables { return }
   @history.record(@laid)
   @laid = next
-  plan_changed()
+  save_plan()
 }
 
 pub fn wind_in_everything() { adopt(@tonight.plan_with([])) }
@@ -99,17 +102,14 @@ pub fn lay_best_plan() {
 }
 
 pub fn step_back() {
-  if @can_undo and @history.undo(edit @laid) { plan_changed() }
+  if @can_undo and @history.undo(edit @laid) { save_plan() }
 }
 
 pub fn step_forward() {
-  if @can_redo and @history.redo(edit @laid) { plan_changed() }
+  if @can_redo and @history.redo(edit @laid) { save_plan() }
 }
 
-fn plan_changed() {
-  @diaries = []
-  progress.save_cables(@day, @laid.wires.cables)
-}
+fn save_plan() { progress.save_cables(@day, @laid.wires.cables) }
 
 pub fn toggle_hint() { @shows_hint = not @shows_hint }
 
@@ -125,7 +125,7 @@ pub fn end_trace() { @traced = none }
 
 pub fn open_market() {
   end_trace()
-  @diaries = @tonight.market.diaries(@laid.wires)
+  @playback = @tonight.market.diaries(@laid.wires)
   @tick = 0
   @phase = :playing
 }
@@ -136,9 +136,15 @@ pub fn close_market() {
   progress.save_evening(@day, @score, @laid.wires.cables)
 }
 
+pub fn stop_evening() { plan_at(@tonight.market.rush_hour()) }
+
 // After a whole evening, the clock goes back to the first moment that something went wrong.
-pub fn return_to_planning() {
-  if @phase == :playing { @diaries = [] }
-  @tick = earliest_trouble(@diaries) else @tonight.market.rush_hour()
+pub fn leave_results() {
+  plan_at(earliest_trouble(@playback) else @tonight.market.rush_hour())
+}
+
+fn plan_at(moment: Tick) {
+  @playback = []
+  @tick = moment
   @phase = :planning
 }

@@ -2,24 +2,33 @@
 // follows a stroke as the lamps do, and there's nothing to save.
 import ./game
 import ./hand
-import ./rules/clock { midnight }
-import ./rules/dimming
+import ./rules/clock { Tick, midnight }
+import ./rules/dimming { Dimming }
 import ./rules/evening { Diary, meals_sold }
 import ./rules/stalls { Stall }
 import ./rules/tracing { trace_lamp }
 
-// There are none during an evening, when the forecast is hidden.
+// Each stall's evening: the forecast while the player plans, and then the one that's being played.
 pub live diaries: List<Diary> = if game.phase == :planning {
   game.tonight.market.diaries(hand.preview.wires)
+} else {
+  game.playback
+}
+
+pub live meals = meals_sold(@diaries, midnight)
+
+// These two are only for planning, and are empty once the market opens.
+pub live dim_ticks: List<Tick> = if game.phase == :planning {
+  dimming.dim_ticks(@diaries)
 } else {
   []
 }
 
-pub live meals = meals_sold(@diaries, midnight)
-pub live dim_ticks = dimming.dim_ticks(@diaries)
-
-pub live next_dimming =
+pub live next_dimming: Dimming? = if game.phase == :planning {
   dimming.next_dimming(game.tonight.market, hand.preview.wires, @diaries, game.tick)
+} else {
+  none
+}
 
 pub live finding =
   game.traced.map(stall => trace_lamp(game.tonight.market, hand.preview, stall, game.tick))

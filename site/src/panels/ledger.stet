@@ -13,9 +13,7 @@ import ../words
 data Row { name: Text, dish: Dish, watts: Int, opens: Int, meals: Int, most_meals: Int }
 Row is fields.Fields
 
-live diaries = if game.phase == :planning { outlook.diaries } else { game.diaries }
-
-fn diary_of(stall: Stall) -> Diary? { @diaries.first_where(diary => diary.stall == stall) }
+fn diary_of(stall: Stall) -> Diary? { outlook.diaries.first_where(diary => diary.stall == stall) }
 
 live rows = game.tonight.market.stalls.map(stall => Row {
   name: stall.name,

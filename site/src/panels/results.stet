@@ -1,6 +1,7 @@
 // How the evening went.
 import widgets/dialog { AlertDialog }
 import ../game
+import ../outlook
 import ../rules/clock { time_text }
 import ../rules/evening { Diary }
 import ../rules/night { Goal, Night, Score }
@@ -56,7 +57,7 @@ pub view Results() {
     id="results"
     class="results"
     aria-label="The evening's takings"
-    on.close={game.return_to_planning()}
+    on.close={game.leave_results()}
   >
     <div class="prize"><Lanterns lit={@lit}/></div>
     <h2>{verdict(game.tonight, game.score)}</h2>
@@ -74,10 +75,10 @@ pub view Results() {
     </dl>
     <Goals score={game.score}/>
     <ul class="complaints">
-      for line in game.diaries.filter_map(complaint) { <li>{line}</li> }
+      for line in outlook.diaries.filter_map(complaint) { <li>{line}</li> }
     </ul>
     <footer>
-      <button on.click={game.return_to_planning()}>"Back to the cables"</button>
+      <button on.click={game.leave_results()}>"Back to the cables"</button>
       if @lit > 0 and game.day.next() is some(tomorrow) {
         <button class="primary" on.click={game.go_to(tomorrow)}>"Next night"</button>
       }

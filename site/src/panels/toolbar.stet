@@ -48,7 +48,7 @@ view IconButton(label: Str, icon: icons.Drawing, ...button) {
 
 view EveningTools() {
   if game.phase == :playing {
-    <button class="tool" on.click={game.return_to_planning()}>
+    <button class="tool" on.click={game.stop_evening()}>
       <Icon name={icons.square}/>"Stop"
     </button>
     <button class="tool" on.click={game.close_market()}>
