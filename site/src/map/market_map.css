@@ -12,15 +12,11 @@ svg {
 svg:focus { outline: none }
 svg:focus-visible { outline: 2px solid var(--haze); outline-offset: -2px }
 
-.keyboard { visibility: hidden; pointer-events: none }
-svg:focus .keyboard { visibility: visible }
-
-.cursor { fill: none; stroke: #fff; stroke-width: 4 }
-
-/* The lower margin clears the dock, which covers the foot of the window. */
-.cursor, svg :global(.housing) { scroll-margin-block: 3rem 11rem }
+/* The cursor and a chosen lamp are scrolled into view. The lower margin clears the dock, which
+   covers the foot of the window. */
+svg :global(:is(.cursor, .housing)) { scroll-margin-block: 3rem 11rem }
 
 /* On a sideways phone the dock is beside the map. */
 @media (min-width: 560px) and (max-width: 1050px) and (max-height: 500px) {
-  .cursor, svg :global(.housing) { scroll-margin-block: 0 }
+  svg :global(:is(.cursor, .housing)) { scroll-margin-block: 0 }
 }

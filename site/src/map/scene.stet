@@ -3,12 +3,15 @@ import ../game
 import ../hand
 import ../outlook
 import ../rules/gardens { Walkway }
-import ./cables { Cables, Chalk, Distances, Generator, Loads, Stroke }
+import ./cables { Cables, Loads, Stroke }
 import ./crowd { Crowd }
+import ./cursor { Cursor }
+import ./generator { Generator }
 import ./ground { Ground }
 import ./lamps { Glow, GlowGradient, Lamp }
 import ./stall_picture { StallPicture }
-import ./trace_marks { TracedWay, hangs_over_name }
+import ./trace_marks { TracedLosses, TracedWay, hangs_over_name }
+import ./walkway_marks { Chalk, Distances }
 
 pub view Scene() {
   live market = game.tonight.market
@@ -42,4 +45,7 @@ pub view Scene() {
   <Loads wires={@wires} stalls={@market.stalls} tick={game.tick}/>
   <Generator post={@wires.generator} is_waiting={@wires.cables.is_empty()}/>
   for now in @readings key now.stall.name { <Lamp reading={now} mark={@market.mark}/> }
+  <Cursor/>
+  // These come last, so that the keyboard's figures can't hide their marks.
+  if outlook.finding is some(:traced(found)) { <TracedLosses found={found}/> }
 }
