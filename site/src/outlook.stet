@@ -8,6 +8,9 @@ import ./rules/evening { Diary, meals_sold }
 import ./rules/stalls { Stall }
 import ./rules/tracing { trace_lamp }
 
+// What each stall and its lamp show at the time on the clock.
+pub live readings = game.tonight.market.readings(hand.preview.wires, game.tick)
+
 // Each stall's evening: the forecast while the player plans, and then the one that's being played.
 pub live diaries: List<Diary> = if game.phase == :planning {
   game.tonight.market.diaries(hand.preview.wires)

@@ -11,8 +11,6 @@ import ../rules/power { is_above_mark, shown_percent }
 import ../rules/tracing { Finding, Remedy }
 import ../words
 
-live readings = game.tonight.market.readings(hand.preview.wires, game.tick)
-
 live advice = if game.phase != :planning {
   commentary()
 } else if hand.refusal is some(refusal) {
@@ -26,7 +24,7 @@ live advice = if game.phase != :planning {
 }
 
 fn names_of(status: Status) -> Text? {
-  words.listed(@readings.filter(now => now.status == status).map(now => now.stall.name))
+  words.listed(outlook.readings.filter(now => now.status == status).map(now => now.stall.name))
 }
 
 fn commentary() -> Text {
@@ -84,8 +82,8 @@ fn next_step() -> Text {
     return "It's too dim for {names}. Go over busy cable with the thick reel, or share less of it."
   }
 
-  if words.listed(@readings.filter(now => not now.is_wired).map(now => now.stall.name))
-      is some(names) {
+  unwired = outlook.readings.filter(now => not now.is_wired).map(now => now.stall.name)
+  if words.listed(unwired) is some(names) {
     return "No power reaches {names} yet. You can branch off at any post."
   }
 
