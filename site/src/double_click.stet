@@ -5,8 +5,14 @@ import ./rules/presses { ButtonPresses, Press }
 
 var for_buttons = ButtonPresses()
 
-// A handler on the page would miss the buttons in a Dialog, and those in Stet's own warnings.
-pub fn listen() { document.on_pointerdown(note, capture: true) }
+// This listens to the whole document, since a handler on the page would miss the buttons in a
+// Dialog, and those in Stet's own warnings.
+task hear_buttons {
+  document.on_pointerdown(note, capture: true)
+
+  // A listener lasts only as long as the task that added it.
+  await sleep(forever)
+}
 
 fn note(event: browser.PointerEvent) {
   if event.target?.as<Element>()?.closest("button") is none { return }

@@ -49,7 +49,6 @@ pub view MarketMap() {
     aria-label="Map of the market"
     aria-description="Move between posts with the arrow keys, and press Enter at each end of a stroke."
     tabindex="0"
-    on.mount={double_click.listen()}
     on.keydown.left.prevent={cursor.move(-1.0, 0.0)}
     on.keydown.right.prevent={cursor.move(1.0, 0.0)}
     on.keydown.up.prevent={cursor.move(0.0, -1.0)}
