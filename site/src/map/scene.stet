@@ -45,6 +45,7 @@ pub view Scene() {
   <Generator post={@wires.generator} is_waiting={@wires.cables.is_empty()}/>
   for now in outlook.readings key now.stall.name { <Lamp reading={now} mark={@market.mark}/> }
   <Cursor/>
+
   // These come last, so that the keyboard's figures can't hide their marks.
   if outlook.finding is some(:traced(found)) { <TracedLosses found={found}/> }
 }

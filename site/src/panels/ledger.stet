@@ -10,7 +10,7 @@ import ../rules/evening { Diary, Status }
 import ../rules/stalls { Dish, Stall }
 import ../words
 
-data Row { name: Text, dish: Dish, watts: Int, opens: Int, meals: Int, most_meals: Int }
+data Row { name: Text, dish: Dish, watts: Int, opens: Int, meals: Int, all_meals: Int }
 Row is fields.Fields
 
 fn diary_of(stall: Stall) -> Diary? { outlook.diaries.first_where(diary => diary.stall == stall) }
@@ -21,7 +21,7 @@ live rows = game.tonight.market.stalls.map(stall => Row {
   watts: stall.dish.watts,
   opens: stall.opens,
   meals: diary_of(stall)?.meals_before(game.played_to) else 0,
-  most_meals: stall.most_meals(),
+  all_meals: stall.all_meals(),
 })
 
 pub view Ledger() {
@@ -37,7 +37,7 @@ pub view Ledger() {
       match field {
         "name" => <Cook stall={stall}/>
         "watts" => "{words.kilowatts(row.watts)}"
-        "meals" => "{row.meals}/{row.most_meals}"
+        "meals" => "{row.meals}/{row.all_meals}"
         else => <Hours stall={stall}/>
       }
     }

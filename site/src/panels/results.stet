@@ -18,9 +18,9 @@ fn verdict(tonight: Night, score: Score) -> Text {
 
 fn describe(goal: Goal, tonight: Night) -> Text {
   match goal {
-    :most_meals => "Sell {tonight.fair_meals()} meals"
-    :every_meal => "Sell all {tonight.market.most_meals()} meals"
-    :record => "Sell them all with {tonight.record_meters()} m of cable or less"
+    :two_thirds => "Sell {tonight.two_thirds_of_meals()} meals"
+    :every_meal => "Sell all {tonight.market.all_meals()} meals"
+    :match_the_fundi => "Sell them all with {tonight.fundi_meters()} m of cable or less"
   }
 }
 
@@ -65,7 +65,7 @@ pub view Results() {
       <div>
         <dt>"Meals sold"</dt>
         <dd class="figure">"{game.score.meals}"</dd>
-        <dd>"of {game.tonight.market.most_meals()}"</dd>
+        <dd>"of {game.tonight.market.all_meals()}"</dd>
       </div>
       <div>
         <dt>"Cable used"</dt>

@@ -28,7 +28,7 @@ pub view Timeline() {
           <span id="forecast">
             // The figure counts a half-made stroke, which opening the market would drop.
             if hand.has_unlaid_changes { "If finished: " } else { "On course for " }
-            <b>"{outlook.meals}"</b>" of {game.tonight.market.most_meals()} meals"
+            <b>"{outlook.meals}"</b>" of {game.tonight.market.all_meals()} meals"
           </span>
         }
         <span id="mark">"Lamps must stay above " <b>"{game.tonight.market.mark}%"</b></span>

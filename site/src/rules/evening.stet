@@ -113,7 +113,7 @@ pub fn Diary.meals_before(self, end: Tick) -> Int {
   @statuses[..end].count(status => status == :trading) * @stall.dish.meals_per_tick
 }
 
-pub fn Diary.meals_lost(self) -> Int { @stall.most_meals() - @meals_before(midnight) }
+pub fn Diary.meals_lost(self) -> Int { @stall.all_meals() - @meals_before(midnight) }
 
 // The stall was open at this tick, and couldn't trade.
 spec fn has_trouble(diary: Diary, tick: Int) -> Bool {
@@ -140,7 +140,7 @@ pub fn earliest_trouble(diaries: [Diary]) -> Tick? {
   diaries.filter_map(diary => diary.first_trouble()).min()
 }
 
-pub fn Market.most_meals(self) -> Int { @stalls.sum(stall => stall.most_meals()) }
+pub fn Market.all_meals(self) -> Int { @stalls.sum(stall => stall.all_meals()) }
 
 // The first tick at which the open stalls draw the most power.
 pub fn Market.rush_hour(self) -> Tick {
@@ -225,8 +225,8 @@ pub proof fn loses_only_in_trouble(market: Market, wires: Network, diary: Diary)
 pub proof fn accounts_for_every_meal(market: Market, wires: Network, diaries: [Diary]) {
   require market.are_diaries(wires, diaries)
   claim meals_sold(diaries, midnight) + diaries.sum(diary => diary.meals_lost())
-    == market.most_meals()
-  claim meals_sold(diaries, midnight) <= market.most_meals()
+    == market.all_meals()
+  claim meals_sold(diaries, midnight) <= market.all_meals()
 
   prove every diary in diaries { diary.meals_lost() >= 0 } by {
     loses_only_in_trouble(market, wires, diary)

@@ -42,5 +42,5 @@ test "the earliest trouble needn't be the first stall's" {
 test "the rush begins when the most power is first drawn" {
   market = Market { stalls: fork_stalls, mark: 70 }
   expect market.rush_hour() == 6 and market.demand(6) == 3400
-  expect market.most_meals() == 12 * 4 + 14 * 6 + 36 * 3
+  expect market.all_meals() == 12 * 4 + 14 * 6 + 36 * 3
 }

@@ -30,7 +30,7 @@ pub data Night {
   reels: Reels,
   market: Market,
   closure: Closure? = none,
-  // The fundi is the market's old electrician, whose plan sells every meal and sets the record.
+  // The fundi is the market's old electrician, whose plan sells every meal with the least cable.
   fundi_cables: List<Cable>,
 }
 
@@ -53,7 +53,7 @@ pub fn Night.open_posts(self) -> List<Post> {
   Post.all.filter(post => open.any(walkway => walkway.other_end(post) is not none))
 }
 
-pub fn Night.record_meters(self) -> Int { @fundi_cables.sum(cable => Int(cable.walkway.meters)) }
+pub fn Night.fundi_meters(self) -> Int { @fundi_cables.sum(cable => Int(cable.walkway.meters)) }
 
 // Lays the cables by the usual rules, and leaves out any that those refuse.
 pub fn Night.plan_with(self, cables: [Cable]) -> Plan {
@@ -88,50 +88,50 @@ pub fn Score.beats(self, other: Score) -> Bool {
 }
 
 // Each goal that an evening meets earns a lantern.
-pub type Goal = most_meals | every_meal | record
+pub type Goal = two_thirds | every_meal | match_the_fundi
 
-// Two thirds of the meals earn the first lantern.
-pub fn Night.fair_meals(self) -> Int { (@market.most_meals() * 2).ceil_div(3) }
+pub fn Night.two_thirds_of_meals(self) -> Int { (@market.all_meals() * 2).ceil_div(3) }
 
+// This works out its own figures, so that a slip in the code's can't change both.
 spec fn Night.earns(self, goal: Goal, score: Score) -> Bool {
   all_meals =
     @market.stalls.sum(stall => max(stall.closes - stall.opens, 0) * stall.dish.meals_per_tick)
   fundi_meters = @fundi_cables.sum(cable => Int(cable.walkway.meters))
   match goal {
-    :most_meals => score.meals * 3 >= all_meals * 2
+    :two_thirds => score.meals * 3 >= all_meals * 2
     :every_meal => score.meals >= all_meals
-    :record => score.meals >= all_meals and score.meters <= fundi_meters
+    :match_the_fundi => score.meals >= all_meals and score.meters <= fundi_meters
   }
 }
 
 pub fn Night.is_met(self, goal: Goal, score: Score) -> Bool {
   claim result == @earns(goal, score)
 
-  is_sold_out = score.meals >= @market.most_meals()
+  is_sold_out = score.meals >= @market.all_meals()
   match goal {
-    :most_meals => score.meals >= @fair_meals()
+    :two_thirds => score.meals >= @two_thirds_of_meals()
     :every_meal => is_sold_out
-    :record => is_sold_out and score.meters <= @record_meters()
+    :match_the_fundi => is_sold_out and score.meters <= @fundi_meters()
   }
 }
 
 pub fn Night.lanterns(self, score: Score) -> Int {
   claim result
-    == Int(@earns(:most_meals, score))
+    == Int(@earns(:two_thirds, score))
       + Int(@earns(:every_meal, score))
-      + Int(@earns(:record, score))
+      + Int(@earns(:match_the_fundi, score))
 
   Goal.all.count(goal => @is_met(goal, score))
 }
 
 // Only the best score is kept, so a new best mustn't put out a lantern that the old one lit.
 pub proof fn keeps_every_lantern(tonight: Night, goal: Goal, earlier: Score, later: Score) {
-  require later.beats(earlier) and later.meals <= tonight.market.most_meals()
+  require later.beats(earlier) and later.meals <= tonight.market.all_meals()
   claim if tonight.earns(goal, earlier) { tonight.earns(goal, later) }
 }
 
 // An evening that lights a new lantern is always kept as the best.
 pub proof fn keeps_a_new_lantern(tonight: Night, goal: Goal, earlier: Score, later: Score) {
-  require earlier.meals <= tonight.market.most_meals()
+  require earlier.meals <= tonight.market.all_meals()
   claim if tonight.earns(goal, later) and not tonight.earns(goal, earlier) { later.beats(earlier) }
 }

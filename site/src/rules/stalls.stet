@@ -26,4 +26,4 @@ pub fn Stall.is_open(self, tick: Int) -> Bool { @opens <= tick < @closes }
 pub fn Stall.point(self) -> Point { @post.point().plus(Point { x: @corner.x, y: @corner.y }) }
 
 // What it sells if its lamp is bright enough for as long as it's open.
-pub fn Stall.most_meals(self) -> Int { max(@closes - @opens, 0) * @dish.meals_per_tick }
+pub fn Stall.all_meals(self) -> Int { max(@closes - @opens, 0) * @dish.meals_per_tick }

@@ -17,12 +17,12 @@ test "the fundi's route would lose meals if it were all thin" {
   expect meals_lost(tonight, tonight.fundi_cables.map(cable => Cable { ..cable, gauge: :thin })) > 0
 }
 
-// The mark, the thick reel, the thin reel, the watts at the rush, the meals, and the record.
+// The mark, the thick reel, the thin reel, the watts at the rush, the meals and the fundi's meters.
 fn figures(day: Day) -> List<Int> {
   tonight = night_of(day)
   Night { market, reels, .. } = tonight
   peak = market.demand(market.rush_hour())
-  [market.mark, reels.thick, reels.thin, peak, market.most_meals(), tonight.record_meters()]
+  [market.mark, reels.thick, reels.thin, peak, market.all_meals(), tonight.fundi_meters()]
 }
 
 // The fundi would still win a night that a slip had made easier. Saved plans and scores are judged
@@ -72,8 +72,8 @@ test "no cable is laid through the audience" {
   expect saturday.plan_with(fountain).wires.cables == cables(:thin, [[:a4, :b4]])
 }
 
-test "lanterns are for two thirds of the meals, for all of them, and for matching the record" {
-  expect monday.market.most_meals() == 300 and monday.record_meters() == 88
+test "lanterns are for two thirds of the meals, for all of them, and for matching the fundi" {
+  expect monday.market.all_meals() == 300 and monday.fundi_meters() == 88
   expect monday.lanterns(Score { meals: 199, meters: 10 }) == 0
   expect monday.lanterns(Score { meals: each(200, 299), meters: 10 }) == 1
   expect monday.lanterns(Score { meals: 300, meters: 89 }) == 2
