@@ -6,9 +6,10 @@ import ./rules/gardens { Post, walkway_between }
 import ./rules/network { Cable, Gauge }
 import ./rules/night { Day, Score }
 
-// A cable's length isn't saved, so that it always comes from the map.
+// These three are today's format. A cable's length isn't saved, so that it always comes from the
+// map.
 data SavedCable is Json { from: Post, to: Post, gauge: Gauge }
-data Plans is Json { day: Day = :monday, cables: Map<Day, List<SavedCable>> = Map() }
+data SavedPlans is Json { day: Day = :monday, cables: Map<Day, List<SavedCable>> = Map() }
 
 // A score and its cables are one record, so that neither can be saved without the other.
 data SavedBest is Json { meals: u16, meters: u16, cables: List<SavedCable>? = none }
@@ -43,17 +44,18 @@ fn SavedBest.to_best(self) -> Best {
   }
 }
 
-// The first release saved these. They're only read now, and stand in until there's a newer save.
-data SavedNight is Json { cables: List<SavedCable> = [], best: Score? = none }
-data Saved is Json { day: Day = :monday, nights: Map<Day, SavedNight> = Map() }
+// These two are the first release's format, which had the same cables as today's. They're only read
+// now, and stand in until there's a newer save.
+data FirstReleaseNight is Json { cables: List<SavedCable> = [], best: Score? = none }
+data FirstReleaseSave is Json { day: Day = :monday, nights: Map<Day, FirstReleaseNight> = Map() }
 
-fn Saved.to_plans(self) -> Plans {
+fn FirstReleaseSave.to_plans(self) -> SavedPlans {
   var cables = Map<Day, List<SavedCable>>()
   for day, kept in @nights { cables[day] = kept.cables }
-  Plans { day: @day, cables }
+  SavedPlans { day: @day, cables }
 }
 
-fn Saved.to_bests(self) -> Map<Day, SavedBest> {
+fn FirstReleaseSave.to_bests(self) -> Map<Day, SavedBest> {
   var scores = Map<Day, SavedBest>()
   for day, kept in @nights {
     if kept.best is some(score) { scores[day] = SavedBest(Best { score, cables: none }) }
@@ -65,19 +67,20 @@ fn Saved.to_bests(self) -> Map<Day, SavedBest> {
 // This counts the plans that other tabs have saved, and any that came back after a crash.
 pub var outside_changes = 0
 
-live first_save = storage.slot("night-market", Saved {}, on.outside_change: @outside_changes += 1)
+live first_release =
+  storage.slot("night-market", FirstReleaseSave {}, on.outside_change: @outside_changes += 1)
 
 // Only the :unsent area outlasts a crash of the browser.
 live plans = storage.slot(
   "night-market-plans",
-  @first_save.value.to_plans(),
+  @first_release.value.to_plans(),
   area: :unsent,
   on.outside_change: @outside_changes += 1,
 )
 
 // An evening can end in one tab just as the player draws in another. A browser has no lock on a
 // slot, so if the two shared one, either save could erase the other.
-live bests = storage.slot("night-market-bests", @first_save.value.to_bests(), area: :unsent)
+live bests = storage.slot("night-market-bests", @first_release.value.to_bests(), area: :unsent)
 
 pub fn last_day() -> Day { @plans.value.day }
 
