@@ -1,4 +1,5 @@
 @import "stet/look";
+@import "./phone.css";
 
 @palette { color: #ffc94d }
 
@@ -16,6 +17,12 @@
   --alarm: #ff6f7d;
   --thick: #ff9352;
   --thin: #6fe3e0;
+
+  /* The width of the longest forecast, and the clock's font and padding where it's short of room.
+     timeline.css lays out the clock by these, and phone.css makes room for it by them. */
+  --forecast-ems: 14.5;
+  --clock-font: 0.75rem;
+  --clock-padding: 0.6rem;
 }
 
 /* The page is always dark, and Stet's own parts take the same night colors. */

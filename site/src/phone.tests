@@ -1,4 +1,4 @@
-// The layouts that a phone gets.
+// The layouts that phone.css gives a phone.
 import test_tabs { BoundingBox, BrowserTab, css, open_blank_tab, wait }
 import ./helpers { advice, half_make, offer, store_cables, thin_along }
 import ./measuring { controls, expect_in_view_and_apart, open_phone }

@@ -3,6 +3,7 @@
 import ../rules/gardens
 import ../rules/geometry { Point }
 
+// These have to agree with phone.css, whose heading lists all that does.
 const narrow = "(max-width: 640px)"
 const sideways = "(min-width: 560px) and (max-width: 1050px) and (max-height: 500px)"
 const flip = "matrix(0 1 1 0 0 0)"

@@ -15,8 +15,3 @@ svg:focus-visible { outline: 2px solid var(--haze); outline-offset: -2px }
 /* The cursor and a chosen lamp are scrolled into view. The lower margin clears the dock, which
    covers the foot of the window. */
 svg :global(:is(.cursor, .housing)) { scroll-margin-block: 3rem 11rem }
-
-/* On a sideways phone the dock is beside the map. */
-@media (min-width: 560px) and (max-width: 1050px) and (max-height: 500px) {
-  svg :global(:is(.cursor, .housing)) { scroll-margin-block: 0 }
-}

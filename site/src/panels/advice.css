@@ -31,19 +31,3 @@ button { flex: none; width: 2.75rem; height: auto; min-height: 0; color: var(--c
   .connect { width: min-content; line-height: 1.15; white-space: normal }
   p:has(+ .connect) { padding: 0.1rem 0.4rem; line-height: 1.1 }
 }
-
-@media (min-width: 560px) and (max-width: 1050px) and (max-height: 500px) {
-  .advice {
-    display: grid;
-    grid-template: 1fr / 1fr auto;
-    grid-auto-rows: minmax(0, 2.25rem);
-    border-radius: 14px;
-    font-size: clamp(0.7rem, 7cqw, 0.9rem);
-  }
-
-  p { grid-column: span 2; padding-inline: 0.4rem }
-
-  /* The cross keeps to its corner, so that a second tap on "Connect" can't close the trace. */
-  button { grid-column: 2 }
-  .connect { grid-column: 1; width: auto }
-}

@@ -3,12 +3,17 @@
   flex-wrap: wrap;
   align-items: center;
   justify-content: end;
-  column-gap: 0.9rem;
+  column-gap: 0.5rem;
   min-height: 2.25rem;
-  padding-inline: 1rem;
+  padding-inline: var(--clock-padding);
   background: var(--muted);
-  font-size: 0.875rem;
+  font-size: var(--clock-font);
   white-space: nowrap;
+}
+
+/* A desktop has room for more, unless a large font leaves it as short of room as a phone. */
+@container desktop (width > 23rem) {
+  .timeline { column-gap: 0.9rem; padding-inline: 1rem; font-size: 0.875rem }
 }
 
 #clock { font-size: 1.15rem; font-variant-numeric: tabular-nums }
@@ -42,21 +47,7 @@ input::-moz-range-thumb { width: var(--thumb); height: var(--thumb) }
 .outlook { display: flex; flex-wrap: wrap; align-items: center; justify-content: end; column-gap: inherit }
 
 /* There's room for the longest forecast, so that the track keeps its length as that changes. */
-.notes { display: grid; min-width: 14.5em; line-height: 1.1; text-align: end }
+.notes { display: grid; min-width: calc(var(--forecast-ems) * 1em); line-height: 1.1; text-align: end }
 #forecast + #mark { color: var(--haze); font-size: 0.72rem }
 
 .next { flex: none; height: 1.875rem; min-height: 0; padding: 0 0.6em; font-size: inherit }
-
-@media (max-width: 640px) {
-  .notes { min-width: 14.2em; font-size: 0.7rem }
-  #forecast + #mark { font-size: inherit }
-}
-
-@media (max-width: 640px), (max-width: 1050px) and (max-height: 500px) {
-  .timeline { column-gap: 0.5rem; padding-inline: 0.6rem; font-size: 0.75rem }
-}
-
-/* A large font can leave a desktop's board as short of room as a phone's. */
-@container (max-width: 23rem) {
-  .timeline { column-gap: 0.5rem; padding-inline: 0.6rem; font-size: 0.75rem }
-}

@@ -41,24 +41,10 @@
   .toolbar { display: grid; grid-template-columns: 1fr 1fr auto; padding-block: 0.35rem }
   .reel { width: auto; min-width: 0 }
   .open { grid-column: span 2; margin: 0 }
+
+  /* "Next dim lamp" is among the tools only on an upright phone, where it takes the grid's last cell. */
   .open:has(+ .next) { grid-column: auto; min-width: 0; padding-inline: 0; font-size: 0.9rem; white-space: normal }
   .open:has(+ .next) :global(svg) { display: none }
   #meals:has(+ .next) { grid-area: 2 / 1 / auto / span 2; margin: 0 }
   .next { grid-area: 2 / 3; min-width: 100%; width: 3.6rem; padding: 0; font-size: 0.72rem; line-height: 1.15; white-space: normal }
-}
-
-/* On a sideways phone, the tools are in a column beside the map. */
-@media (min-width: 560px) and (max-width: 1050px) and (max-height: 500px) {
-  .toolbar { display: flex; justify-content: center; gap: 0.25rem; padding-bottom: 0 }
-  .tool, .open { flex: 1 0 100%; height: clamp(2.25rem, 11svh, 2.8rem); min-height: 0 }
-  .reel span { line-height: 1.1 }
-  .winder { flex-basis: auto }
-  .edits { display: flex }
-  #meals { margin: 0 }
-}
-
-@container (max-width: 11.5rem) {
-  .tool, .open, .edits button { height: 2.25rem; min-height: 0; min-width: 2.5rem; padding: 0 0.4rem }
-  .tool, .open, .reel b { font-size: 0.8rem }
-  :is(.tool, .open) :global(svg) { display: none }
 }

@@ -15,13 +15,3 @@
 @media (max-width: 1200px) {
   .week :global([role="tab"]) { flex-direction: column; gap: 0; height: auto; padding: 0.2rem 0.4rem }
 }
-
-@media (max-width: 640px) {
-  .week { width: 100% }
-  .week :global([role="tab"]) { padding-block: 0.1rem }
-}
-
-@media (min-width: 560px) and (max-width: 1050px) and (max-height: 500px) {
-  .week { flex: none; width: auto; padding-block: 0 }
-  .week :global([role="tab"]) { height: 2.25rem; min-height: 0; padding-block: 0; line-height: 1.1 }
-}
