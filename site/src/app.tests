@@ -1,7 +1,46 @@
 import test_tabs { css, open_tab, wait }
-import ./helpers { advice, draw, wire_monday_well }
+import ./helpers { advice, draw, forecast, marks, reels, swap_to_thick, wire_monday_well }
+import ./rules/gardens { Post }
 
 with test_tabs
+
+test "Monday is won with the steps and the figures that README.md gives" {
+  set_time_limit(120s)
+  tab = open_tab("/")
+  expect tab.texts(css("#clock, #mark")) == ["20:00", "Lamps must stay above 70%"]
+  expect reels(tab) == [30, 80] and forecast(tab) == "On course for 0 of 300 meals"
+
+  for post in [Post.c2, :b2] { draw(tab, [post]) }
+  expect reels(tab) == [30, 62] and tab.texts(css(".load, .lamp.trading")) == ["1.0 kW", "93%"]
+  expect forecast(tab) == "On course for 120 of 300 meals"
+
+  for post in [Post.c2, :b5] { draw(tab, [post]) }
+  expect reels(tab) == [30, 9] and tab.texts(css(".lamp.too_dim")) == ["62%"]
+  expect forecast(tab) == "On course for 120 of 300 meals"
+
+  tab.click("Next dim lamp")
+  expect advice(tab)
+    == "Juma reads 62% at 20:00. Swap the marked 14 m to thick for 70%, still too dim."
+
+  for (from, to, reading) in [(Post.c3, Post.c2, "70%"), (:west, :c3, "77%")] {
+    expect marks(tab)[1] == "{from.name}-{to.name}"
+    swap_to_thick(tab, from, to)
+    expect tab.texts(css(".lamp[data-stall=Juma]")) == [reading]
+  }
+
+  expect reels(tab) == [2, 37] and forecast(tab) == "On course for 264 of 300 meals"
+
+  tab.click("Babu")
+  tab.click("Connect (17 m)")
+  expect reels(tab) == [2, 20] and forecast(tab) == "On course for 300 of 300 meals"
+  expect tab.texts(css(".lamp.trading")) == ["93%", "96%", "77%"]
+
+  tab.click("Open the market")
+  wait(18_100ms)
+  expect tab.texts(css(".takings .figure")) == ["300", "88 m"]
+  expect tab.texts(css("dialog h2")) == ["Hongera! You've matched the fundi"]
+  expect tab.count(css(".prize .lit")) == 3
+}
 
 test "each stall shows how much power it draws, and when it's open" {
   tab = open_tab("/")
