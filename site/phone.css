@@ -59,7 +59,7 @@
   main .dock { position: static; display: grid; grid-template: 1fr auto / minmax(0, 1fr); height: var(--height) }
 
   /* The dock covers none of the map, so what's scrolled into view needs no margin. */
-  #map :is(.cursor, .housing) { scroll-margin-block: 0 }
+  #map .cursor, #map .housing { scroll-margin-block: 0 }
 
   .dock .advice {
     display: grid;
@@ -77,7 +77,7 @@
 
   /* The tools are in a column. */
   .dock .toolbar { display: flex; justify-content: center; gap: 0.25rem; padding-bottom: 0 }
-  .toolbar :is(.tool, .open) { flex: 1 0 100%; height: clamp(2.25rem, 11svh, 2.8rem); min-height: 0 }
+  .toolbar .tool, .toolbar .open { flex: 1 0 100%; height: clamp(2.25rem, 11svh, 2.8rem); min-height: 0 }
   .toolbar .reel span { line-height: 1.1 }
   .toolbar .winder { flex-basis: auto }
   .toolbar .edits { display: flex }
@@ -97,7 +97,7 @@
 
 /* The dock beside the map can be so narrow that the tools have to shrink, and lose their icons. */
 @container (max-width: 11.5rem) {
-  .toolbar :is(.tool, .open), .toolbar .edits button { height: 2.25rem; min-height: 0; min-width: 2.5rem; padding: 0 0.4rem }
-  .toolbar :is(.tool, .open), .toolbar .reel b { font-size: 0.8rem }
-  .toolbar :is(.tool, .open) svg { display: none }
+  .toolbar .tool, .toolbar .open, .toolbar .edits button { height: 2.25rem; min-height: 0; min-width: 2.5rem; padding: 0 0.4rem }
+  .toolbar .tool, .toolbar .open, .toolbar .reel b { font-size: 0.8rem }
+  .toolbar .tool svg, .toolbar .open svg { display: none }
 }

@@ -14,4 +14,4 @@ svg:focus-visible { outline: 2px solid var(--haze); outline-offset: -2px }
 
 /* The cursor and a chosen lamp are scrolled into view. The lower margin clears the dock, which
    covers the foot of the window. */
-svg :global(:is(.cursor, .housing)) { scroll-margin-block: 3rem 11rem }
+svg :global(.cursor), svg :global(.housing) { scroll-margin-block: 3rem 11rem }
